@@ -1,0 +1,18 @@
+# Notes
+
+## Open questions
+SPEC.md doesn't settle these, so each has the answer that can't mislead an auditor.
+- **Does the trace go above the parent?** No. A parent that's named is credited with all that reaches it, and is never looked up. Since any other holder may own the parent, their upper bounds include the parent's share. To find out who is at the very top, name no parent.
+- **What about a holder exactly at the threshold?** The question is "more than", so the verdict is `at_or_below`. If rounding leaves the bounds on both sides of it, as when the other half of a 50/50 venture is split in thirds, the verdict stays `undecided`.
+- **What if a register lists more shares than were issued?** Nothing says which line is wrong, so none is used, even if the excess is tiny, and all that reaches the company is unresolved.
+
+## What must always hold
+1. Attributed, unresolved and rounding shares add up to exactly the whole.
+2. What a holder really owns is never outside its bounds, even through circular holdings.
+3. A holder is declared above or below the threshold only when both bounds agree.
+4. No company is fetched twice.
+5. Shares whose holders are missing stay unresolved. They are never shared out among the known holders.
+6. The next lookup is the company where the most remains unexplained.
+
+## Other rules
+- Ownership is a share of the capital, multiplied along each chain. Votes and control aren't considered.
