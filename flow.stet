@@ -49,6 +49,16 @@ pub fn Flow.push(edit self, company: Size, split: Split) {
   }
 }
 
+// Returns how the whole is now divided among the nodes.
+pub fn Flow.as_split(self) -> Split {
+  var stakes = List<Stake>()
+  for owner, amount in @amounts {
+    if amount > 0 { stakes.push(Stake { owner, weight: amount }) }
+  }
+
+  Split { stakes, total: whole }
+}
+
 // Returns `weight / total` of the amount, rounded down.
 pub fn portion(amount: Share, weight: Weight, total: Weight) -> Share {
   require weight <= total

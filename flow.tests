@@ -1,8 +1,5 @@
+import ./helpers { split_of }
 import ./shares { whole }
-
-fn split_of(total: Weight, stakes: [(Size, Weight)]) -> Split {
-  Split { stakes: stakes.map(((owner, weight)) => Stake { owner, weight }), total }
-}
 
 test "a push divides an amount among the owners" {
   var flow = Flow.starting_at(0, 3)
