@@ -1,0 +1,46 @@
+// What a registry says about one company, and whether it adds up.
+
+// A shareholder, by the registry's id. Ids are compared exactly, and a person and a company may
+// have the same one. A person is anybody who can't be owned, so a state counts as one.
+pub type Party = person(Text) | company(Text)
+
+// One line of a register.
+pub data Holding { holder: Party, shares: Int }
+
+// A company's shareholders. `issued` counts all of its shares, including any whose holders aren't
+// listed. If the registry gives percentages, scale them, as in 2,550 of 10,000 for 25.5%.
+pub data Register { issued: Int, holdings: List<Holding> }
+
+// The result of one lookup.
+pub type Answer =
+  // The registry returned the company's shareholders, or some of them.
+  | register(Register)
+  // The company is known to have no owners, as with a foundation. It's an ultimate holder.
+  | ownerless
+  // The registry has no record, or the caller has given up on it.
+  | unavailable
+
+// A register that adds up. Each holder has one entry, and holds at least one share.
+pub data Tally { held: Map<Party, Int>, unlisted: Int }
+
+// Adds up each holder's lines. Returns none if the register can't be true.
+pub fn Register.tally(self) -> Tally? {
+  claim (result is not none)
+    == (@issued > 0
+      and @holdings.all(holding => holding.shares >= 0)
+      and @holdings.sum(holding => holding.shares) <= @issued)
+  claim if result is some(tally) {
+    tally.unlisted == @issued - @holdings.sum(holding => holding.shares)
+      and tally.held.values().sum() + tally.unlisted == @issued
+  }
+
+  if @issued <= 0 { return none }
+  var held = Map<Party, Int>(), unlisted = @issued
+  for holding in @holdings {
+    if not 0 <= holding.shares <= unlisted { return none }
+    unlisted -= holding.shares
+    if holding.shares > 0 { held.get_or_insert(holding.holder, 0) += holding.shares }
+  }
+
+  Tally { held, unlisted }
+}
