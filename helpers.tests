@@ -1,5 +1,7 @@
 import ./flow { Split, Stake, Weight }
-import ./registry { Holding, Party, Register }
+import ./holdings { Question, Trace }
+import ./registry { Answer, Holding, Party, Register }
+import ./shares { Share, Threshold, whole }
 
 pub fn split_of(total: Weight, stakes: [(Size, Weight)]) -> Split {
   Split { stakes: stakes.map(((owner, weight)) => Stake { owner, weight }), total }
@@ -7,4 +9,24 @@ pub fn split_of(total: Weight, stakes: [(Size, Weight)]) -> Split {
 
 pub fn register_of(issued: Int, holdings: [(Party, Int)]) -> Register {
   Register { issued, holdings: holdings.map(((holder, shares)) => Holding { holder, shares }) }
+}
+
+pub fn percent(n: Int) -> Share { whole / 100 * n }
+
+// Starts to trace who owns more than half of the company "Shop".
+pub fn shop_trace(parent: Text? = none) -> Trace {
+  Trace.new(Question {
+    business: "Shop",
+    parent,
+    threshold: Threshold { numerator: 1, denominator: 2 },
+  })
+}
+
+// A register of 100 shares. A name in lower case is a person's, and any other is a company's.
+pub fn owned_by(holders: [(Str, Int)]) -> Answer {
+  :register(register_of(100, holders.map(((name, shares)) => (party(name), shares))))
+}
+
+pub fn party(name: Str) -> Party {
+  if name == name.lower_ascii() { :person(name) } else { :company(name) }
 }

@@ -4,6 +4,12 @@
 // have the same one. A person is anybody who can't be owned, so a state counts as one.
 pub type Party = person(Text) | company(Text)
 
+pub fn Party.id(self) -> Str {
+  match self {
+    :person(id) | :company(id) => id
+  }
+}
+
 // One line of a register.
 pub data Holding { holder: Party, shares: Int }
 

@@ -1,0 +1,64 @@
+import ./helpers { owned_by, percent, register_of, shop_trace }
+
+test "the business is looked up first, until it's answered" {
+  trace = shop_trace()
+  expect trace.next_lookup() == Lookup { company: "Shop", share: percent(100) }
+  expect trace.next_lookup()?.company == "Shop"
+}
+
+test "the largest unexplained share comes first, however deep it is" {
+  var trace = shop_trace()
+  trace.record("Shop", owned_by([("Small", 20), ("Large", 80)]))
+  expect trace.next_lookup() == Lookup { company: "Large", share: percent(80) }
+  trace.record("Large", owned_by([("Deep", 50), ("ann", 50)]))
+  expect trace.next_lookup() == Lookup { company: "Deep", share: percent(40) }
+  trace.record("Deep", :ownerless)
+  expect trace.next_lookup() == Lookup { company: "Small", share: percent(20) }
+}
+
+test "shares that reach a company by several chains count together" {
+  var trace = shop_trace()
+  trace.record("Shop", owned_by([("A", 50), ("B", 30), ("C", 20)]))
+  trace.record("A", owned_by([("C", 40), ("ann", 60)]))
+  expect trace.next_lookup() == Lookup { company: "C", share: percent(40) }
+}
+
+test "a tie goes to the company that was met first" {
+  var trace = shop_trace()
+  trace.record("Shop", owned_by([("B", 50), ("A", 50)]))
+  expect trace.next_lookup()?.company == "B"
+}
+
+test "a loop doesn't ask for a company again" {
+  var trace = shop_trace()
+  trace.record("Shop", owned_by([("A", 100)]))
+  trace.record("A", owned_by([("Shop", 90), ("A", 5), ("ann", 5)]))
+  expect trace.next_lookup() is none
+}
+
+test "any answer is final, even a useless one" {
+  var trace = shop_trace()
+  trace.record(
+    "Shop",
+    each(:unavailable, :ownerless, owned_by([]), owned_by([("A", 101)]), owned_by([("Shop", 100)])),
+  )
+  expect trace.next_lookup() is none
+  expect trace.record("Shop", owned_by([("A", 100)])) fails :already_answered("Shop")
+  expect trace.next_lookup() is none
+}
+
+test "the parent is never looked up" {
+  var trace = shop_trace(parent: "Top")
+  trace.record("Shop", owned_by([("Top", 100)]))
+  expect trace.next_lookup() is none
+  expect trace.record("Top", :ownerless) fails :named_parent("Top")
+}
+
+test "a person isn't mistaken for a company with the same id" {
+  var trace = shop_trace()
+  trace.record("Shop", :register(register_of(2, [(:person("Shop"), 1), (:person("A"), 1)])))
+  expect trace.next_lookup() is none
+  expect trace.record("A", :ownerless) fails :unknown_company("A")
+}
+
+expect shop_trace(parent: "Shop") fails OwnParent { business: "Shop" }
