@@ -3,10 +3,12 @@
 // The caller keeps its access to the registry. It asks a Trace which company to look up, and
 // records the registry's answer, for as long as it cares to pay.
 
+part report
+
 import ./flow { Split, Stake }
 import ./network { Network }
 import ./registry { Answer, Party, Register }
-import ./shares { Share, Threshold }
+import ./shares { Bounds, Share, Threshold, Verdict, whole }
 
 // Who owns more than `threshold` of `business`?
 pub data Question {

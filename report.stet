@@ -1,0 +1,101 @@
+// What a trace has found so far.
+
+part of holdings
+
+// What's known of one holder's share of the business.
+pub data Finding { holder: Party, bounds: Bounds, verdict: Verdict }
+
+// A share of the business that hasn't been traced above a company.
+pub data Gap { company: Text, reason: Reason, share: Share }
+
+pub data Report {
+  // The parent, if the question named one, whether or not any register lists it.
+  parent: Finding?,
+  // The ultimate holders, largest first. Any of them may own the parent, so their upper bounds
+  // include its share.
+  holders: List<Finding>,
+  // The bounds for any ultimate holder who hasn't been found.
+  unseen_bounds: Bounds,
+  unseen_verdict: Verdict,
+  // Where the unresolved share is, largest first.
+  gaps: List<Gap>,
+  // What has reached the parent and the ultimate holders. With the next two, it makes the whole.
+  attributed: Share,
+  // What's in the gaps.
+  unresolved: Share,
+  // What was lost by rounding each part down.
+  rounding: Share,
+}
+
+// Returns what's known so far. It can be called at any time, and the trace can go on afterward.
+export fn Trace.report(self) -> Report {
+  claim result.attributed + result.unresolved + result.rounding == whole
+
+  totals = @totals()
+  var parent: Finding? = none, holders = List<Finding>(), gaps = List<Gap>()
+  for at, node in @nodes {
+    share = @amount_at(at)
+    match node.role {
+      :parent => parent = @finding(at, totals)
+      :ultimate => holders.push(@finding(at, totals))
+      :unresolved(reason) => if share > 0 {
+        gaps.push(Gap { company: node.party.id(), reason, share })
+      }
+      :passed_on => {}
+    }
+  }
+
+  holders.sort_by(finding => -finding.bounds.lower)
+  gaps.sort_by(gap => -gap.share)
+  unseen_bounds = totals.unseen_bounds()
+  Report {
+    parent,
+    holders,
+    unseen_bounds,
+    unseen_verdict: @threshold.verdict(unseen_bounds),
+    gaps,
+    attributed: totals.ultimate + totals.parent,
+    unresolved: totals.unresolved,
+    rounding: @network.flow.rounding,
+  }
+}
+
+fn Trace.finding(self, holder: Size, totals: Totals) -> Finding {
+  bounds = @bounds_of(holder, totals)
+  Finding { holder: @nodes[holder].party, bounds, verdict: @threshold.verdict(bounds) }
+}
+
+// A holder owns what has reached it, and may own all that hasn't reached another ultimate holder.
+fn Trace.bounds_of(self, holder: Size, totals: Totals) -> Bounds {
+  lower = @amount_at(holder)
+  with_others = if @nodes[holder].role == :ultimate {
+    totals.ultimate - lower
+  } else {
+    totals.ultimate
+  }
+
+  Bounds { lower, upper: whole - with_others }
+}
+
+// How much of the business is with each kind of node.
+data Totals { ultimate: Share = 0, parent: Share = 0, unresolved: Share = 0 }
+
+fn Totals.unseen_bounds(self) -> Bounds { Bounds { lower: 0, upper: whole - @ultimate } }
+
+fn Trace.totals(self) -> Totals {
+  claim result.ultimate + result.parent + result.unresolved == @network.flow.amounts.sum()
+
+  var totals = Totals {}
+  for at, share in @network.flow.amounts {
+    invariant totals.ultimate + totals.parent + totals.unresolved
+      == @network.flow.amounts[..at].sum()
+
+    match @nodes[at].role {
+      :ultimate => totals.ultimate += share
+      :parent => totals.parent += share
+      :unresolved(_) | :passed_on => totals.unresolved += share
+    }
+  }
+
+  totals
+}

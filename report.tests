@@ -1,0 +1,94 @@
+import ./helpers { owned_by, percent, register_of, shop_trace }
+import ./holdings { Gap }
+import ./shares { Bounds, whole }
+
+fn between(lower: Int, upper: Int) -> Bounds {
+  Bounds { lower: percent(lower), upper: percent(upper) }
+}
+
+test "before any lookup, anyone may own it all" {
+  report = shop_trace(parent: "Top").report()
+  expect report.parent?.bounds == between(0, 100) and report.parent?.verdict == :undecided
+  expect report.holders.is_empty() and report.unseen_bounds == between(0, 100)
+  expect report.gaps == [Gap { company: "Shop", reason: :not_looked_up, share: whole }]
+}
+
+test "the parent's bounds tighten as a loop is explored" {
+  var trace = shop_trace(parent: "Top")
+  trace.record("Shop", owned_by([("Top", 45), ("A", 40), ("ann", 15)]))
+  expect trace.report().parent?.bounds == between(45, 85)
+  trace.record("A", owned_by([("B", 50), ("ann", 50)]))
+  expect trace.report().parent?.bounds == between(45, 65)
+  expect trace.report().parent?.verdict == :undecided
+
+  // A fifth comes back on each lap, so Top has 45% / 0.8.
+  trace.record("B", owned_by([("Shop", 100)]))
+  exact = whole / 10_000 * 5625
+  expect trace.report().parent?.bounds == Bounds { lower: exact, upper: exact }
+  expect trace.report().parent?.verdict == :above
+}
+
+test "a holder who may own the parent isn't cleared" {
+  var trace = shop_trace(parent: "Top")
+  trace.record("Shop", owned_by([("Top", 60), ("ann", 10), ("Trust", 30)]))
+  trace.record("Trust", :ownerless)
+  report = trace.report()
+  expect report.holders.map(each => each.holder) == [:company("Trust"), :person("ann")]
+  expect report.holders[1].bounds == between(10, 70) and report.holders[1].verdict == :undecided
+  expect report.attributed == whole
+}
+
+test "missing shareholders aren't shared out among the known ones" {
+  var trace = shop_trace()
+  trace.record("Shop", owned_by([("ann", 40), ("bo", 5)]))
+  report = trace.report()
+  expect report.holders.map(each => each.bounds) == [between(40, 95), between(5, 60)]
+  expect report.unseen_bounds == between(0, 55) and report.unseen_verdict == :undecided
+  expect report.gaps == [Gap { company: "Shop", reason: :unlisted_holders, share: percent(55) }]
+}
+
+test "missing shareholders inside a loop get their part of every lap" {
+  var trace = shop_trace()
+  trace.record("Shop", owned_by([("A", 50), ("ann", 10)]))
+  trace.record("A", owned_by([("Shop", 100)]))
+  expect trace.report().holders[0].bounds == between(20, 100)
+  expect trace.report().unresolved == percent(80)
+}
+
+test "each gap says why it's there" {
+  var trace = shop_trace()
+  trace.record("Shop", owned_by([("A", 5), ("B", 10), ("C", 15), ("D", 30), ("E", 40)]))
+  trace.record("B", :unavailable)
+  trace.record("C", owned_by([("ann", 60), ("bo", 41)]))
+  trace.record("D", owned_by([]))
+  trace.record("E", owned_by([("F", 100)]))
+  trace.record("F", owned_by([("E", 100)]))
+  report = trace.report()
+  expect report.holders.is_empty() and report.unresolved == whole
+  expect report.gaps == [
+    Gap { company: "F", reason: :closed_loop, share: percent(40) },
+    Gap { company: "D", reason: :unlisted_holders, share: percent(30) },
+    Gap { company: "C", reason: :impossible_register, share: percent(15) },
+    Gap { company: "B", reason: :unavailable, share: percent(10) },
+    Gap { company: "A", reason: :not_looked_up, share: percent(5) },
+  ]
+}
+
+test "a company's own shares don't dilute its holders" {
+  var trace = shop_trace()
+  trace.record("Shop", owned_by([("Shop", 20), ("ann", 48), ("bo", 32)]))
+  expect trace.report().holders[0].bounds == between(60, 60)
+}
+
+test "rounding can't tip a holder over or under the threshold" {
+  var trace = shop_trace(parent: "Top")
+  trace.record("Shop", :register(register_of(6, [
+    (:company("Top"), 3),
+    (:person("ann"), 2),
+    (:person("bo"), 1),
+  ])))
+  report = trace.report()
+  expect report.rounding == 1 and report.attributed == whole - 1
+  expect report.parent?.bounds == Bounds { lower: whole / 2, upper: whole / 2 + 1 }
+  expect report.parent?.verdict == :undecided
+}
