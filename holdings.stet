@@ -5,6 +5,7 @@
 
 part report
 
+import ./chains { Chains }
 import ./flow { Split, Stake }
 import ./network { Network }
 import ./registry { Answer, Party, Register }

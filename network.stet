@@ -11,16 +11,19 @@ import ./flow { Flow, Split }
 pub const business = 0
 
 pub type Network {
+  // Each node's direct owners, if they're known.
+  pub readonly owners: List<Split?>,
   // Where each node sends what reaches it. A node with no route keeps it.
   routes: List<Split?>,
   pub readonly flow: Flow,
 }
 
 pub fn Network.new() -> Network {
-  Network { routes: [none], flow: Flow.starting_at(business, 1) }
+  Network { owners: [none], routes: [none], flow: Flow.starting_at(business, 1) }
 }
 
 pub fn Network.add_node(edit self) -> Size {
+  @owners.push(none)
   @routes.push(none)
   @flow.add_node()
   @routes.size - 1
@@ -31,8 +34,9 @@ pub type Outcome = passed_on | closed_loop
 
 // Records a company's owners, and pushes what has reached it as far up as it can go.
 pub fn Network.connect(edit self, company: Size, owners: Split) -> Outcome {
-  require @routes[company] is none
+  require @owners[company] is none
 
+  @owners[company] = owners
   above = @routed_above(owners)
   route = @route_around_loops(company, owners, above) else return :closed_loop
   @flow.push(company, route)

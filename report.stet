@@ -2,8 +2,23 @@
 
 part of holdings
 
+// One way in which a holder owns part of the business.
+pub data Chain {
+  // The holder has shares in the first of these, which has shares in the next, and so on down to
+  // the business. None is there twice.
+  companies: List<Text>,
+  // The product of those stakes. It leaves out what loops add, which the holder's bounds include.
+  share: Share,
+}
+
 // What's known of one holder's share of the business.
-pub data Finding { holder: Party, bounds: Bounds, verdict: Verdict }
+pub data Finding {
+  holder: Party,
+  bounds: Bounds,
+  verdict: Verdict,
+  // Its main chains, largest first.
+  chains: List<Chain>,
+}
 
 // A share of the business that hasn't been traced above a company.
 pub data Gap { company: Text, reason: Reason, share: Share }
@@ -27,17 +42,19 @@ pub data Report {
   rounding: Share,
 }
 
-// Returns what's known so far. It can be called at any time, and the trace can go on afterward.
-export fn Trace.report(self) -> Report {
+// Returns what's known so far, with up to `max_chains` chains for each holder. It can be called at
+// any time, and the trace can go on afterward.
+export fn Trace.report(self, max_chains: Size = 3) -> Report {
   claim result.attributed + result.unresolved + result.rounding == whole
 
   totals = @totals()
+  chains = Chains.find(@network.owners, max_chains)
   var parent: Finding? = none, holders = List<Finding>(), gaps = List<Gap>()
   for at, node in @nodes {
     share = @amount_at(at)
     match node.role {
-      :parent => parent = @finding(at, totals)
-      :ultimate => holders.push(@finding(at, totals))
+      :parent => parent = @finding(at, totals, chains)
+      :ultimate => holders.push(@finding(at, totals, chains))
       :unresolved(reason) => if share > 0 {
         gaps.push(Gap { company: node.party.id(), reason, share })
       }
@@ -60,9 +77,17 @@ export fn Trace.report(self) -> Report {
   }
 }
 
-fn Trace.finding(self, holder: Size, totals: Totals) -> Finding {
+fn Trace.finding(self, holder: Size, totals: Totals, chains: Chains) -> Finding {
   bounds = @bounds_of(holder, totals)
-  Finding { holder: @nodes[holder].party, bounds, verdict: @threshold.verdict(bounds) }
+  Finding {
+    holder: @nodes[holder].party,
+    bounds,
+    verdict: @threshold.verdict(bounds),
+    chains: chains.to(holder).map(found => Chain {
+      companies: found.nodes.map(node => copy @nodes[node].party.id()),
+      share: found.share,
+    }),
+  }
 }
 
 // A holder owns what has reached it, and may own all that hasn't reached another ultimate holder.
