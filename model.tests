@@ -184,3 +184,25 @@ test "the bounds hold when stakes differ by 18 orders of magnitude" {
   seed = u64(each(0..2000))
   _ = random_group(seed, most_shares: whole).trace_checked()
 }
+
+// The verdicts that the question asks for. Those of holders who haven't been found are alike.
+fn verdicts(report: Report) -> List<Verdict> {
+  if report.parent is some(parent) { return [parent.verdict] }
+
+  List.filled_by(party_count, number => {
+    report.holders.first_where(finding => finding.holder == party(number))?.verdict
+      else report.unseen_verdict
+  })
+}
+
+test "once a question is settled, no later lookup changes its verdicts" {
+  group = random_group(u64(each(0..2000)), most_shares: 20)
+  var trace = group.trace(), settled: List<Verdict>? = none
+  while trace.next_lookup() is some(lookup) {
+    if settled is none and trace.is_settled() { settled = verdicts(trace.report()) }
+    trace.record(lookup.company, group.companies[number_of(lookup.company)].answer())
+  }
+
+  expect trace.is_settled()
+  expect settled is none or settled == verdicts(trace.report())
+}

@@ -72,9 +72,27 @@ export fn Trace.report(self, max_chains: Size = 3) -> Report {
     unseen_verdict: @threshold.verdict(unseen_bounds),
     gaps,
     attributed: totals.ultimate + totals.parent,
-    unresolved: totals.unresolved,
+    unresolved: totals.waiting + totals.stuck,
     rounding: @network.flow.rounding,
   }
+}
+
+// Whether more lookups would be wasted on the question, because they couldn't change the parent's
+// verdict, or any ultimate holder's if no parent was named. The verdict may be `undecided`, if too
+// much is missing. More lookups may still tighten the bounds.
+export fn Trace.is_settled(self) -> Bool {
+  totals = @totals()
+  if @nodes.find_where(node => node.role == :parent) is some(parent) {
+    return not @threshold.could_decide(@bounds_of(parent, totals), totals.waiting)
+  }
+
+  for at, node in @nodes {
+    if node.role == :ultimate and @threshold.could_decide(@bounds_of(at, totals), totals.waiting) {
+      return false
+    }
+  }
+
+  not @threshold.could_decide(totals.unseen_bounds(), totals.waiting)
 }
 
 fn Trace.finding(self, holder: Size, totals: Totals, chains: Chains) -> Finding {
@@ -102,23 +120,25 @@ fn Trace.bounds_of(self, holder: Size, totals: Totals) -> Bounds {
   Bounds { lower, upper: whole - with_others }
 }
 
-// How much of the business is with each kind of node.
-data Totals { ultimate: Share = 0, parent: Share = 0, unresolved: Share = 0 }
+// How much of the business is with each kind of node. Lookups can only move what's waiting.
+data Totals { ultimate: Share = 0, parent: Share = 0, waiting: Share = 0, stuck: Share = 0 }
 
 fn Totals.unseen_bounds(self) -> Bounds { Bounds { lower: 0, upper: whole - @ultimate } }
 
 fn Trace.totals(self) -> Totals {
-  claim result.ultimate + result.parent + result.unresolved == @network.flow.amounts.sum()
+  claim result.ultimate + result.parent + result.waiting + result.stuck
+    == @network.flow.amounts.sum()
 
   var totals = Totals {}
   for at, share in @network.flow.amounts {
-    invariant totals.ultimate + totals.parent + totals.unresolved
+    invariant totals.ultimate + totals.parent + totals.waiting + totals.stuck
       == @network.flow.amounts[..at].sum()
 
     match @nodes[at].role {
       :ultimate => totals.ultimate += share
       :parent => totals.parent += share
-      :unresolved(_) | :passed_on => totals.unresolved += share
+      :unresolved(:not_looked_up) => totals.waiting += share
+      :unresolved(_) | :passed_on => totals.stuck += share
     }
   }
 

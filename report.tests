@@ -92,3 +92,32 @@ test "rounding can't tip a holder over or under the threshold" {
   expect report.parent?.bounds == Bounds { lower: whole / 2, upper: whole / 2 + 1 }
   expect report.parent?.verdict == :undecided
 }
+
+test "the question is settled as soon as the parent has a verdict" {
+  var trace = shop_trace(parent: "Top")
+  trace.record("Shop", owned_by([("Top", 40), ("A", 55), ("B", 5)]))
+  expect not trace.is_settled()
+  trace.record("A", owned_by([(each("Top", "ann"), 100)]))
+  expect trace.is_settled() and trace.report().parent?.verdict != :undecided
+  expect trace.next_lookup()?.company == "B"
+}
+
+test "the question is settled when too much is missing for a lookup to decide it" {
+  var trace = shop_trace(parent: "Top")
+  trace.record("Shop", owned_by([("Top", 30), ("A", 20)]))
+  expect trace.is_settled() and trace.report().parent?.verdict == :undecided
+}
+
+test "a lookup that could only clear the parent is still wanted" {
+  var trace = shop_trace(parent: "Top")
+  trace.record("Shop", owned_by([("Top", 30), ("A", 10), ("ann", 40)]))
+  expect not trace.is_settled()
+}
+
+test "with no parent, it goes on while an unseen holder could be above the threshold" {
+  var trace = shop_trace()
+  trace.record("Shop", owned_by([("A", 100)]))
+  expect not trace.is_settled()
+  trace.record("A", owned_by([("ann", 60), ("B", 40)]))
+  expect trace.is_settled()
+}

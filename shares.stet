@@ -39,3 +39,18 @@ pub fn Threshold.verdict(self, bounds: Bounds) -> Verdict {
   if @is_exceeded_by(bounds.lower) { return :above }
   if @is_exceeded_by(bounds.upper) { :undecided } else { :at_or_below }
 }
+
+// Whether the verdict could change if one of the bounds moved inward by up to `amount`.
+pub fn Threshold.could_decide(self, bounds: Bounds, amount: Share) -> Bool {
+  // If this says no, then no such tightening changes the verdict.
+  claim result or every tighter: Bounds {
+    if 0 <= tighter.lower - bounds.lower <= amount and 0 <= bounds.upper - tighter.upper <= amount {
+      @verdict(tighter) == @verdict(bounds)
+    }
+  }
+
+  if @verdict(bounds) != :undecided { return false }
+
+  step = min(amount, bounds.upper - bounds.lower)
+  @is_exceeded_by(bounds.lower + step) or not @is_exceeded_by(bounds.upper - step)
+}
