@@ -1,4 +1,7 @@
 //! A small case tool, which keeps the access to the registry and lets the library direct it.
+pub mod print;
+pub mod registry;
+
 use std::error::Error;
 use stet_holdings::{Answer, Trace};
 

@@ -1,0 +1,61 @@
+//! Prints a report for an auditor.
+use stet_holdings::{Bounds, Finding, Party, Reason, Report, Verdict, WHOLE};
+
+/// The smallest share that's printed, which is 0.0001%.
+const STEP: i64 = WHOLE / 1_000_000;
+
+pub fn print_report(report: &Report) {
+    if let Some(parent) = &report.parent {
+        println!("Parent");
+        print_finding(parent);
+    }
+
+    println!("Ultimate holders");
+    report.holders.iter().for_each(print_finding);
+    println!("  anyone else: {}", range(report.unseen_bounds, report.unseen_verdict));
+
+    println!(
+        "Attributed {}, unresolved {}, rounding {}",
+        nearest(report.attributed),
+        nearest(report.unresolved),
+        nearest(report.rounding)
+    );
+    for gap in &report.gaps {
+        let why = match gap.reason {
+            Reason::NotLookedUp => "not looked up",
+            Reason::Unavailable => "not in the registry",
+            Reason::UnlistedHolders => "holders missing from its register",
+            Reason::ImpossibleRegister => "its register doesn't add up",
+            Reason::ClosedLoop => "in a loop with no outside owner",
+        };
+        println!("  {} at {}: {why}", nearest(gap.share), gap.company);
+    }
+}
+
+fn print_finding(finding: &Finding) {
+    let (Party::Person(name) | Party::Company(name)) = &finding.holder;
+    println!("  {name}: {}", range(finding.bounds, finding.verdict));
+    for chain in &finding.chains {
+        let links: String = chain.companies.iter().map(|company| format!(" > {company}")).collect();
+        println!("    {} by {name}{links}", nearest(chain.share));
+    }
+}
+
+/// The bounds are rounded outward, so that they're still true as printed.
+fn range(bounds: Bounds, verdict: Verdict) -> String {
+    let verdict = match verdict {
+        Verdict::Above => "above the threshold",
+        Verdict::AtOrBelow => "at or below the threshold",
+        Verdict::Undecided => "undecided",
+    };
+    let (lower, upper) = (bounds.lower / STEP, (bounds.upper + STEP - 1) / STEP);
+    format!("{} to {}, {verdict}", percent(lower), percent(upper))
+}
+
+fn nearest(share: i64) -> String {
+    percent((share + STEP / 2) / STEP)
+}
+
+fn percent(steps: i64) -> String {
+    format!("{}.{:04}%", steps / 10_000, steps % 10_000)
+}
