@@ -39,6 +39,8 @@ pub fn Flow.add_node(edit self) { @amounts.push(0) }
 // Passes all that's at `company` to its owners. Each part is rounded down, so that no owner gets
 // more than is theirs.
 pub fn Flow.push(edit self, company: Size, split: Split) {
+  claim @amounts.size == old @amounts.size
+
   amount = @amounts[company]
   @amounts[company] = 0
   @rounding += amount

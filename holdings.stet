@@ -45,6 +45,28 @@ pub type Trace {
   node_of: Map<Party, Size>,
   network: Network,
 }
+  claim @nodes.size == @network.owners.size
+  claim every party, at in @node_of { at < @nodes.size and @nodes[at].party == party }
+  // A company has only one node that can wait for a lookup.
+  claim every at, node in @nodes {
+    if node.role == :unresolved(:not_looked_up) {
+      node.party is :company(_) and @node_of.get(node.party) == at
+    }
+  }
+
+spec fn Trace.is_waiting_for(self, company: Str) -> Bool {
+  @node_of.get(:company(company)) is some(at) and @nodes[at].role == :unresolved(:not_looked_up)
+}
+
+// The trace has met this company, and wants nothing more of it.
+spec fn Trace.is_done_with(self, company: Str) -> Bool {
+  @node_of.has(:company(company)) and not @is_waiting_for(company)
+}
+
+// The share of the business that has reached a company, and not gone on.
+spec fn Trace.share_at(self, company: Str) -> Int {
+  if @node_of.get(:company(company)) is some(at) { @network.flow.amounts[at] } else { 0 }
+}
 
 pub type OwnParent { pub business: Text }
 
@@ -74,8 +96,23 @@ pub data Lookup { company: Text, share: Share }
 // A tie goes to the one that was met first. It returns the same company until an answer is
 // recorded, so a request that failed can be tried again.
 export fn Trace.next_lookup(self) -> Lookup? {
+  // **No second fetch.** It only names a company that hasn't been answered.
+  claim if result is some(lookup) {
+    @is_waiting_for(lookup.company) and lookup.share == @share_at(lookup.company) > 0
+  }
+
+  // **Largest first.** No company that's waiting has more, and it only stops if none has any.
+  claim every other: Text {
+    if @is_waiting_for(other) { @share_at(other) <= (result?.share else 0) }
+  }
+
   var best: Size? = none, most: Share = 0
   for at, node in @nodes {
+    invariant best is not none or most == 0
+    invariant every earlier in 0..at {
+      @nodes[earlier].role != :unresolved(:not_looked_up) or @amount_at(earlier) <= most
+    }
+
     if node.role == :unresolved(:not_looked_up) and @amount_at(at) > most {
       (best, most) = (at, @amount_at(at))
     }
@@ -100,6 +137,15 @@ Unwanted is Shown {
 // Records the registry's answer for a company, which is then never asked for again. It may be any
 // company that's waiting for a lookup, and not only the next.
 export fn Trace.record(edit self, company: Str, answer: Answer) fails Unwanted {
+  claim succeeds == (old self).is_waiting_for(company)
+  claim if fails { identical(self, old self) }
+
+  // **No second fetch.** An answer of any kind is final, whatever is recorded later.
+  claim if succeeds { @is_done_with(company) }
+  claim every other: Text {
+    if (old self).is_done_with(other) { @is_done_with(other) }
+  }
+
   at = @node_of.get(:company(company)) else fail :unknown_company(company)
   if @nodes[at].role == :parent { fail :named_parent(company) }
   if @nodes[at].role != :unresolved(:not_looked_up) { fail :already_answered(company) }
@@ -115,6 +161,9 @@ export fn Trace.record(edit self, company: Str, answer: Answer) fails Unwanted {
 
 // Passes a company's share on to the holders in its register, and returns the company's new role.
 fn Trace.follow(edit self, company: Size, register: Register) -> Role {
+  claim result != :unresolved(:not_looked_up)
+  claim @extends(old self)
+
   tally = register.tally() else return :unresolved(:impossible_register)
   var stakes = List<Stake>()
   for holder, weight in tally.held {
@@ -123,8 +172,8 @@ fn Trace.follow(edit self, company: Size, register: Register) -> Role {
   }
 
   if tally.unlisted > 0 {
-    owner = @add_node(Node { party: @nodes[company].party, role: :unresolved(:unlisted_holders) })
-    stakes.push(Stake { owner, weight: tally.unlisted })
+    @nodes.push(Node { party: @nodes[company].party, role: :unresolved(:unlisted_holders) })
+    stakes.push(Stake { owner: @network.add_node(), weight: tally.unlisted })
   }
 
   match @network.connect(company, Split { stakes, total: register.issued }) {
@@ -135,16 +184,20 @@ fn Trace.follow(edit self, company: Size, register: Register) -> Role {
 
 // Returns a party's node, and adds one with this role if the party is new.
 fn Trace.node_for(edit self, party: Party, role: Role) -> Size {
+  proved require role != :unresolved(:not_looked_up) or party is :company(_)
+  claim @extends(old self)
+
   if @node_of.get(party) is some(known) { return known }
 
-  at = @add_node(Node { party, role })
-  @node_of[party] = at
-  at
+  @node_of[party] = @nodes.size
+  @nodes.push(Node { party, role })
+  @network.add_node()
 }
 
-fn Trace.add_node(edit self, take node: Node) -> Size {
-  @nodes.push(node)
-  @network.add_node()
+// Nodes may have been added, but the earlier ones are as they were.
+spec fn Trace.extends(self, earlier: Trace) -> Bool {
+  earlier.nodes.is_prefix_of(@nodes)
+    and every party, at in earlier.node_of { @node_of.get(party) == at }
 }
 
 fn Trace.amount_at(self, node: Size) -> Share { @network.flow.amounts[node] }

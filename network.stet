@@ -17,12 +17,15 @@ pub type Network {
   routes: List<Split?>,
   pub readonly flow: Flow,
 }
+  claim @owners.size == @routes.size == @flow.amounts.size
 
 pub fn Network.new() -> Network {
   Network { owners: [none], routes: [none], flow: Flow.starting_at(business, 1) }
 }
 
 pub fn Network.add_node(edit self) -> Size {
+  claim result == old @owners.size and @owners == old @owners + [none]
+
   @owners.push(none)
   @routes.push(none)
   @flow.add_node()
@@ -35,6 +38,7 @@ pub type Outcome = passed_on | closed_loop
 // Records a company's owners, and pushes what has reached it as far up as it can go.
 pub fn Network.connect(edit self, company: Size, owners: Split) -> Outcome {
   require @owners[company] is none
+  claim @owners == (old @owners).with_item_at(company, owners)
 
   @owners[company] = owners
   above = @routed_above(owners)
@@ -83,6 +87,8 @@ fn Network.leading_back(self, company: Size, above: [Size]) -> List<Size> {
 }
 
 fn push_along(routes: [Split?], nodes: [Size], edit flow: Flow) {
+  claim flow.amounts.size == old flow.amounts.size
+
   for node in nodes {
     if routes[node] is some(route) { flow.push(node, route) }
   }
