@@ -1,5 +1,7 @@
 // Moves the whole of a business between numbered nodes, without losing or inventing any of it.
 
+part proofs/flow
+
 import ./shares { Share, whole }
 
 pub type Weight = Int where it > 0
@@ -11,13 +13,50 @@ pub data Stake { owner: Size, weight: Weight }
 pub data Split { stakes: List<Stake>, total: Weight }
   where stakes.sum(stake => stake.weight) <= total
 
+// How much of each node somebody really owns, as numerators over any common denominator. Only
+// proofs use it. They show that no step credits anybody with more than that.
+pub spec data Truth { owned: List<Int> }
+
+pub spec fn Truth.of(self, node: Int) -> Int {
+  claim result >= 0
+
+  max(@owned.get(node) else 0, 0)
+}
+
+// What they own through these stakes, times the split's total.
+pub spec fn Truth.through(self, stakes: [Stake]) -> Int {
+  stakes.sum(stake => stake.weight * @of(stake.owner))
+}
+
+// They own at least as much of the company as its split says.
+pub spec fn Truth.allows(self, company: Int, split: Split) -> Bool {
+  @through(split.stakes) <= split.total * @of(company)
+}
+
+// What they own of these amounts.
+pub spec fn Truth.share_of(self, amounts: [Int]) -> Int {
+  range_list(0, amounts.size).sum(node => amounts[node] * @of(node))
+}
+
 // Leaves out what a company holds of itself. That part would come back to be divided again and
 // again, and so ends up with the other owners, in proportion. Returns none if there are no others.
 pub fn Split.without(self, company: Size) -> Split? {
+  claim if result is some(others) {
+    every truth: Truth {
+      if truth.allows(company, self) { truth.allows(company, others) }
+    }
+  }
+
   stakes = @stakes.filter(stake => stake.owner != company)
   if stakes.is_empty() { return none }
 
   own = @stakes.sum(stake => if stake.owner == company { stake.weight } else { 0 })
+  prove every truth: Truth {
+    truth.through(@stakes) == truth.through(stakes) + own * truth.of(company)
+  } by {
+    own_stakes_apart(truth, @stakes, company)
+  }
+
   Split { stakes, total: @total - own }
 }
 
@@ -27,6 +66,7 @@ pub type Flow { pub readonly amounts: List<Share>, pub readonly rounding: Share 
 
 pub fn Flow.starting_at(node: Size, node_count: Size) -> Flow {
   require node < node_count
+  claim every truth: Truth { truth.share_of(result.amounts) == whole * truth.of(node) }
 
   Flow {
     amounts: List.filled_by(node_count, each => if each == node { whole } else { 0 }),
@@ -34,27 +74,73 @@ pub fn Flow.starting_at(node: Size, node_count: Size) -> Flow {
   }
 }
 
-pub fn Flow.add_node(edit self) { @amounts.push(0) }
+pub fn Flow.add_node(edit self) {
+  claim every truth: Truth { truth.share_of(@amounts) == truth.share_of(old @amounts) }
+
+  @amounts.push(0)
+}
 
 // Passes all that's at `company` to its owners. Each part is rounded down, so that no owner gets
 // more than is theirs.
 pub fn Flow.push(edit self, company: Size, split: Split) {
   claim @amounts.size == old @amounts.size
+  claim every truth: Truth {
+    if truth.allows(company, split) { truth.share_of(@amounts) <= truth.share_of(old @amounts) }
+  }
 
   amount = @amounts[company]
   @amounts[company] = 0
   @rounding += amount
-  for stake in split.stakes {
+  spec emptied = @amounts
+  prove every truth: Truth {
+    truth.share_of(emptied) == truth.share_of(old @amounts) - amount * truth.of(company)
+  } by {
+    one_amount_changes(truth, old @amounts, emptied, company)
+  }
+
+  for at, stake in split.stakes {
+    invariant @amounts.size == emptied.size
+    invariant every truth: Truth {
+      (truth.share_of(@amounts) - truth.share_of(emptied)) * split.total
+        <= amount * truth.through(split.stakes[..at])
+    }
+
+    spec before = @amounts
     part = portion(amount, stake.weight, split.total)
     @rounding -= part
     @amounts[stake.owner] += part
+    prove every truth: Truth {
+      (truth.share_of(@amounts) - truth.share_of(emptied)) * split.total
+        <= amount * truth.through(split.stakes[..at + 1])
+    } by {
+      one_part_is_fair(truth, before, @amounts, split, at, amount)
+    }
+  }
+
+  prove every truth: Truth {
+    if truth.allows(company, split) {
+      truth.share_of(@amounts) - truth.share_of(emptied) <= amount * truth.of(company)
+    }
+  } by {
+    parts_are_fair(
+      truth.share_of(@amounts) - truth.share_of(emptied),
+      amount,
+      split.total,
+      truth.through(split.stakes),
+      truth.of(company),
+    )
   }
 }
 
 // Returns how the whole is now divided among the nodes.
 pub fn Flow.as_split(self) -> Split {
+  claim result.total == whole
+  claim every truth: Truth { truth.through(result.stakes) == truth.share_of(@amounts) }
+
   var stakes = List<Stake>()
   for owner, amount in @amounts {
+    invariant every truth: Truth { truth.through(stakes) == truth.share_of(@amounts[..owner]) }
+
     if amount > 0 { stakes.push(Stake { owner, weight: amount }) }
   }
 
@@ -64,6 +150,7 @@ pub fn Flow.as_split(self) -> Split {
 // Returns `weight / total` of the amount, rounded down.
 pub fn portion(amount: Share, weight: Weight, total: Weight) -> Share {
   require weight <= total
+  claim result * total <= amount * weight < (result + 1) * total
 
   amount.mul_div(weight, total, :floor) else never
 }

@@ -5,7 +5,8 @@
 // exits become its route. That adds up every lap at once, and keeps the routes free of loops.
 
 import graph { Graph }
-import ./flow { Flow, Split }
+import ./flow { Flow, Split, Truth }
+import ./shares { whole }
 
 // The node where the whole starts.
 pub const business = 0
@@ -18,6 +19,18 @@ pub type Network {
   pub readonly flow: Flow,
 }
   claim @owners.size == @routes.size == @flow.amounts.size
+  // Whatever the truth is, if it fits the known owners, the flow credits nobody with more.
+  claim every truth: Truth {
+    if fits(truth, @owners) {
+      fits(truth, @routes) and truth.share_of(@flow.amounts) <= whole * truth.of(business)
+    }
+  }
+
+pub spec fn fits(truth: Truth, splits: [Split?]) -> Bool {
+  every node, known in splits {
+    if known is some(split) { truth.allows(node, split) }
+  }
+}
 
 pub fn Network.new() -> Network {
   Network { owners: [none], routes: [none], flow: Flow.starting_at(business, 1) }
@@ -64,6 +77,12 @@ fn Network.routed_above(self, owners: Split) -> List<Size> {
 
 // Returns where the company's shares go once they've left every loop that leads back to it.
 fn Network.route_around_loops(self, company: Size, owners: Split, above: [Size]) -> Split? {
+  claim if result is some(route) {
+    every truth: Truth {
+      if truth.allows(company, owners) and fits(truth, @routes) { truth.allows(company, route) }
+    }
+  }
+
   others = try owners.without(company)
   looping = @leading_back(company, above)
   if looping.is_empty() { return others }
@@ -88,6 +107,11 @@ fn Network.leading_back(self, company: Size, above: [Size]) -> List<Size> {
 
 fn push_along(routes: [Split?], nodes: [Size], edit flow: Flow) {
   claim flow.amounts.size == old flow.amounts.size
+  claim every truth: Truth {
+    if fits(truth, routes) {
+      truth.share_of(flow.amounts) <= truth.share_of(old flow.amounts)
+    }
+  }
 
   for node in nodes {
     if routes[node] is some(route) { flow.push(node, route) }
