@@ -3,10 +3,10 @@
 // The caller keeps its access to the registry. It asks a Trace which company to look up, and
 // records the registry's answer, for as long as it cares to pay.
 
-part report
+part report, proofs/bounds
 
 import ./chains { Chains }
-import ./flow { Split, Stake }
+import ./flow { Split, Stake, Truth }
 import ./network { Network }
 import ./registry { Answer, Party, Register }
 import ./shares { Bounds, Share, Threshold, Verdict, whole }

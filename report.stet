@@ -42,10 +42,48 @@ pub data Report {
   rounding: Share,
 }
 
+// The truth could be how much of each node this holder owns, for all that the trace has been told.
+// It's counted in any units, in which `truth.of(holder)` is 100%. It leaves open who owns the
+// parent and each gap. A holder who hasn't been found is numbered after the last node.
+spec fn Trace.is_possible(self, truth: Truth, holder: Int) -> Bool {
+  (every owned in truth.owned { owned <= truth.of(holder) })
+    and (every at, node in @nodes { node.role != :ultimate or at == holder or truth.of(at) == 0 })
+    and every company, known in @network.owners {
+      if known is some(split) {
+        truth.through(split.stakes) == split.total * truth.of(company)
+      }
+    }
+}
+
+// However the gaps are filled, the holder's share of the business is within the bounds.
+spec fn Trace.encloses(self, bounds: Bounds, holder: Int) -> Bool {
+  every truth: Truth {
+    if @is_possible(truth, holder) {
+      bounds.lower * truth.of(holder)
+        <= whole * truth.of(network.business)
+        <= bounds.upper * truth.of(holder)
+    }
+  }
+}
+
+spec fn Trace.is_right(self, finding: Finding) -> Bool {
+  finding.verdict == @threshold.verdict(finding.bounds) and any at, node in @nodes {
+    node.party == finding.holder
+      and node.role is :ultimate | :parent
+      and @encloses(finding.bounds, at)
+  }
+}
+
 // Returns what's known so far, with up to `max_chains` chains for each holder. It can be called at
 // any time, and the trace can go on afterward.
 export fn Trace.report(self, max_chains: Size = 3) -> Report {
   claim result.attributed + result.unresolved + result.rounding == whole
+
+  // **True bounds,** and verdicts that come from them.
+  claim every finding in result.holders { @is_right(finding) }
+  claim if result.parent is some(finding) { @is_right(finding) }
+  claim @encloses(result.unseen_bounds, @nodes.size)
+  claim result.unseen_verdict == @threshold.verdict(result.unseen_bounds)
 
   totals = @totals()
   chains = Chains.find(@network.owners, max_chains)
@@ -65,6 +103,7 @@ export fn Trace.report(self, max_chains: Size = 3) -> Report {
   holders.sort_by(finding => -finding.bounds.lower)
   gaps.sort_by(gap => -gap.share)
   unseen_bounds = totals.unseen_bounds()
+  proof bounds_enclose(self, unseen_bounds, @nodes.size)
   Report {
     parent,
     holders,
@@ -96,7 +135,12 @@ export fn Trace.is_settled(self) -> Bool {
 }
 
 fn Trace.finding(self, holder: Size, totals: Totals, chains: Chains) -> Finding {
+  proved require totals.ultimate == @ultimate_total()
+  proved require holder < @nodes.size and @nodes[holder].role is :ultimate | :parent
+  claim @is_right(result)
+
   bounds = @bounds_of(holder, totals)
+  proof bounds_enclose(self, bounds, holder)
   Finding {
     holder: @nodes[holder].party,
     bounds,
@@ -125,12 +169,26 @@ data Totals { ultimate: Share = 0, parent: Share = 0, waiting: Share = 0, stuck:
 
 fn Totals.unseen_bounds(self) -> Bounds { Bounds { lower: 0, upper: whole - @ultimate } }
 
+spec fn Trace.ultimate_amount(self, node: Int) -> Int {
+  if 0 <= node < @nodes.size and @nodes[node].role == :ultimate {
+    @network.flow.amounts[node]
+  } else {
+    0
+  }
+}
+
+spec fn Trace.ultimate_total(self) -> Int {
+  range_list(0, @nodes.size).sum(node => @ultimate_amount(node))
+}
+
 fn Trace.totals(self) -> Totals {
+  claim result.ultimate == @ultimate_total()
   claim result.ultimate + result.parent + result.waiting + result.stuck
     == @network.flow.amounts.sum()
 
   var totals = Totals {}
   for at, share in @network.flow.amounts {
+    invariant totals.ultimate == range_list(0, at).sum(node => @ultimate_amount(node))
     invariant totals.ultimate + totals.parent + totals.waiting + totals.stuck
       == @network.flow.amounts[..at].sum()
 
