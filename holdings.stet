@@ -8,7 +8,7 @@ part report, proofs/bounds
 import ./chains { Chains }
 import ./flow { Split, Stake, Truth }
 import ./network { Network }
-import ./registry { Answer, Party, Register }
+import ./registry { Answer, Party, Register, Tally }
 import ./shares { Bounds, Share, Threshold, Verdict, whole }
 
 // Who owns more than `threshold` of `business`?
@@ -146,6 +146,23 @@ export fn Trace.record(edit self, company: Str, answer: Answer) fails Unwanted {
     if (old self).is_done_with(other) { @is_done_with(other) }
   }
 
+  // A register that adds up is followed as it stands, and what it leaves out becomes a gap.
+  claim if succeeds and answer is :register(register) and register.tally() is some(tally) {
+    @has_on_file(@node_of[:company(company)], register.issued, tally)
+  }
+
+  // **Missing stays missing.** Only a waiting company changes its role, so a gap never becomes a
+  // holder. Nor does a company, unless the registry says that it has no owners.
+  claim every at, node in old @nodes {
+    node.role == :unresolved(:not_looked_up) or @nodes[at] == node
+  }
+
+  claim every at, node in @nodes {
+    if node.role == :ultimate and (old @nodes).get(at)?.role != :ultimate {
+      node.party is :person(_) or (node.party == :company(company) and answer == :ownerless)
+    }
+  }
+
   at = @node_of.get(:company(company)) else fail :unknown_company(company)
   if @nodes[at].role == :parent { fail :named_parent(company) }
   if @nodes[at].role != :unresolved(:not_looked_up) { fail :already_answered(company) }
@@ -163,10 +180,21 @@ export fn Trace.record(edit self, company: Str, answer: Answer) fails Unwanted {
 fn Trace.follow(edit self, company: Size, register: Register) -> Role {
   claim result != :unresolved(:not_looked_up)
   claim @extends(old self)
+  claim if register.tally() is some(tally) { @has_on_file(company, register.issued, tally) }
+  claim every node in @nodes[old @nodes.size..] {
+    node.role != :ultimate or node.party is :person(_)
+  }
 
   tally = register.tally() else return :unresolved(:impossible_register)
   var stakes = List<Stake>()
-  for holder, weight in tally.held {
+  for at, entry in tally.held.entry_list() {
+    invariant @extends(old self) and stakes.size == at
+    invariant every earlier, stake in stakes {
+      @node_of.get(tally.held.entry_list()[earlier].key) == stake.owner
+        and stake.weight == tally.held.entry_list()[earlier].value
+    }
+
+    (holder, weight) = (entry.key, entry.value)
     role: Role = if holder is :person(_) { :ultimate } else { :unresolved(:not_looked_up) }
     stakes.push(Stake { owner: @node_for(holder, role), weight })
   }
@@ -182,9 +210,26 @@ fn Trace.follow(edit self, company: Size, register: Register) -> Role {
   }
 }
 
+// The company has a stake for each holder, and then one for any unlisted shares, which is a gap's.
+spec fn Trace.has_on_file(self, company: Size, issued: Int, tally: Tally) -> Bool {
+  split = @network.owners[company] else return false
+  split.total == issued
+    and split.stakes.size == tally.held.size + (if tally.unlisted > 0 { 1 } else { 0 })
+    and (every at, entry in tally.held.entry_list() {
+      @node_of.get(entry.key) == split.stakes[at].owner and split.stakes[at].weight == entry.value
+    })
+    and if tally.unlisted > 0 {
+      split.stakes.last() is some(rest)
+        and rest.weight == tally.unlisted
+        and @nodes.get(rest.owner)?.role == :unresolved(:unlisted_holders)
+    }
+}
+
 // Returns a party's node, and adds one with this role if the party is new.
 fn Trace.node_for(edit self, party: Party, role: Role) -> Size {
   proved require role != :unresolved(:not_looked_up) or party is :company(_)
+  claim @node_of.get(party) == result
+  claim @nodes == old @nodes or @nodes == old @nodes + [Node { party, role }]
   claim @extends(old self)
 
   if @node_of.get(party) is some(known) { return known }

@@ -31,6 +31,7 @@ pub data Tally { held: Map<Party, Int>, unlisted: Int }
 
 // Adds up each holder's lines. Returns none if the register can't be true.
 pub fn Register.tally(self) -> Tally? {
+  claim never panics
   claim (result is not none)
     == (@issued > 0
       and @holdings.all(holding => holding.shares >= 0)
@@ -38,6 +39,13 @@ pub fn Register.tally(self) -> Tally? {
   claim if result is some(tally) {
     tally.unlisted == @issued - @holdings.sum(holding => holding.shares)
       and tally.held.values().sum() + tally.unlisted == @issued
+  }
+
+  claim if result is some(tally) {
+    every party: Party {
+      (tally.held.get(party) else 0)
+        == @holdings.sum(holding => if holding.holder == party { holding.shares } else { 0 })
+    }
   }
 
   if @issued <= 0 { return none }
