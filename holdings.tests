@@ -1,4 +1,6 @@
 import ./helpers { owned_by, percent, register_of, shop_trace }
+import ./registry { Party }
+import ./shares { whole }
 
 test "the business is looked up first, until it's answered" {
   trace = shop_trace()
@@ -62,3 +64,30 @@ test "a person isn't mistaken for a company with the same id" {
 }
 
 expect shop_trace(parent: "Shop") fails OwnParent { business: "Shop" }
+
+// With so few names, generated registers often form loops.
+type Name = shop | a | b | top
+data Filing { company: Name, holdings: List<(Name, Bool, Int)>, unlisted: Int }
+
+fn Name.id(self) -> Str {
+  if self == :shop { "Shop" } else { @name }
+}
+
+test "any numbers, recorded in any order, leave the whole accounted for" (filings: List<Filing>) {
+  var trace = shop_trace(parent: "top")
+  for filing in filings {
+    holdings = filing.holdings.map(((name, is_person, shares)) => {
+      (if is_person { Party.person(name.id()) } else { Party.company(name.id()) }, shares)
+    })
+
+    // If this wraps, it's one more register that can't be true.
+    var issued = filing.unlisted
+    for (_, shares) in holdings { issued = issued +% shares }
+    trace.record(filing.company.id(), :register(register_of(issued, holdings))) catch _ { continue }
+
+    report = trace.report()
+    found =
+      report.holders.sum(finding => finding.bounds.lower) + (report.parent?.bounds.lower else 0)
+    expect found + report.gaps.sum(gap => gap.share) + report.rounding == whole
+  }
+}
