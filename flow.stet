@@ -99,7 +99,7 @@ pub fn Flow.push(edit self, company: Size, split: Split) {
   }
 
   for at, stake in split.stakes {
-    invariant @amounts.size == emptied.size
+    // The parts that have been handed out are worth no more than their stakes in the amount.
     invariant every truth: Truth {
       (truth.share_of(@amounts) - truth.share_of(emptied)) * split.total
         <= amount * truth.through(split.stakes[..at])

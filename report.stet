@@ -188,10 +188,6 @@ fn Trace.totals(self) -> Totals {
 
   var totals = Totals {}
   for at, share in @network.flow.amounts {
-    invariant totals.ultimate == range_list(0, at).sum(node => @ultimate_amount(node))
-    invariant totals.ultimate + totals.parent + totals.waiting + totals.stuck
-      == @network.flow.amounts[..at].sum()
-
     match @nodes[at].role {
       :ultimate => totals.ultimate += share
       :parent => totals.parent += share

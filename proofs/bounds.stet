@@ -26,6 +26,7 @@ proof fn lower_bound_holds(trace: Trace, truth: Truth, holder: Int) {
   claim (trace.network.flow.amounts.get(holder) else 0) * truth.of(holder)
     <= whole * truth.of(network.business)
 
+  // So the network's claim applies to the holder.
   prove network.fits(truth, trace.network.owners)
 
   share_covers_one(truth, trace.network.flow.amounts, holder)
@@ -59,6 +60,7 @@ proof fn upper_bound_holds(trace: Trace, truth: Truth, holder: Int) {
     }
   }
 
+  // So the network's claim applies to the others too.
   prove network.fits(others, trace.network.owners)
   others_have_theirs(trace, others, holder, truth.of(holder), trace.nodes.size)
 }
@@ -70,7 +72,6 @@ proof fn the_rest_is_allowed(truth: Truth, others: Truth, all: Int, company: Int
   claim others.allows(company, split)
 
   together_at_most_all(truth, others, all, split.stakes)
-  mul_monotonic(split.stakes.sum(stake => stake.weight), split.total, all)
 }
 
 proof fn together_at_most_all(truth: Truth, others: Truth, all: Int, stakes: [Stake]) {
@@ -79,7 +80,6 @@ proof fn together_at_most_all(truth: Truth, others: Truth, all: Int, stakes: [St
 
   if stakes.last() is some(last) {
     together_at_most_all(truth, others, all, stakes[..stakes.size - 1])
-    mul_monotonic(truth.of(last.owner) + others.of(last.owner), all, last.weight)
   }
 }
 

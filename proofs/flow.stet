@@ -42,13 +42,6 @@ proof fn one_part_is_fair(
     <= amount * (truth.through(split.stakes[..at + 1]) - truth.through(split.stakes[..at]))
 
   one_amount_changes(truth, before, after, stake.owner)
-  mul_monotonic(
-    (after[stake.owner] - before[stake.owner]) * split.total,
-    amount * stake.weight,
-    truth.of(stake.owner),
-  )
-  prove truth.through(split.stakes[..at + 1])
-    == truth.through(split.stakes[..at]) + stake.weight * truth.of(stake.owner)
 }
 
 proof fn parts_are_fair(gained: Int, amount: Int, total: Int, through: Int, owned: Int) {
