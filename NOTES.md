@@ -16,3 +16,11 @@ SPEC.md doesn't settle these, so each has the answer that can't mislead an audit
 
 ## Other rules
 - Ownership is a share of the capital, multiplied along each chain. Votes and control aren't considered.
+- Shares that a company holds in itself are left out of its total, like any other loop.
+- A share that ends in a circle of companies with no outside owner is unresolved. It's reported at the company whose register closed the circle. A circle that leaks less than 10^-18 a lap may be reported that way too.
+- Rounding is always down, and what it loses may belong to anybody, so it's in every upper bound. A loop that hardly leaks multiplies it.
+- A company whose share rounds to nothing isn't asked for.
+- Ids are compared exactly, so the caller has to give each party one spelling. A parent whose id is in no register is found to own nothing that's been traced.
+- A business can't be named as its own parent.
+- A trace answers one question, and isn't saved. To ask another without paying again, the caller keeps the registry's answers, and gives them to a new trace as it asks for them.
+- A holder's first chain is always its largest. Without loops the others are the next largest, but inside a loop one of those may be missed. Chains don't affect the bounds.

@@ -74,6 +74,7 @@ OwnParent is Shown {
   fn text(self) -> Text { "{@business} can't be its own parent" }
 }
 
+// Starts a trace, with the whole business waiting for its first lookup.
 export fn Trace.new(question: Question) -> Trace fails OwnParent {
   if question.parent == question.business { fail OwnParent { business: question.business } }
 
