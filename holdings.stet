@@ -76,6 +76,15 @@ OwnParent is Shown {
 
 // Starts a trace, with the whole business waiting for its first lookup.
 export fn Trace.new(question: Question) -> Trace fails OwnParent {
+  claim fails == (question.parent == question.business)
+  claim if succeeds {
+    result.threshold == question.threshold
+      and result.node_of.get(:company(question.business)) == network.business
+      and result.is_waiting_for(question.business)
+      and result.network.owners.all(known => known is none)
+      and result.nodes.all(node => node.role != :ultimate)
+  }
+
   if question.parent == question.business { fail OwnParent { business: question.business } }
 
   business = Party.company(question.business)
@@ -152,6 +161,17 @@ export fn Trace.record(edit self, company: Str, answer: Answer) fails Unwanted {
     @has_on_file(@node_of[:company(company)], register.issued, tally)
   }
 
+  // The bounds rest on what's on file, so nothing else gets there, and the question stays the same.
+  claim every at, known in @network.owners {
+    known == ((old @network.owners).get(at) else none)
+      or (@node_of.get(:company(company)) == at
+        and answer is :register(register)
+        and register.tally() is not none)
+  }
+
+  claim @threshold == old @threshold
+  claim every party, at in old @node_of { @node_of.get(party) == at }
+
   // **Missing stays missing.** Only a waiting company changes its role, so a gap never becomes a
   // holder. Nor does a company, unless the registry says that it has no owners.
   claim every at, node in old @nodes {
@@ -182,6 +202,11 @@ fn Trace.follow(edit self, company: Size, register: Register) -> Role {
   claim result != :unresolved(:not_looked_up)
   claim @extends(old self)
   claim if register.tally() is some(tally) { @has_on_file(company, register.issued, tally) }
+  claim every at, known in @network.owners {
+    known == ((old @network.owners).get(at) else none)
+      or (at == company and register.tally() is not none)
+  }
+
   claim every node in @nodes[old @nodes.size..] {
     node.role != :ultimate or node.party is :person(_)
   }
@@ -190,6 +215,10 @@ fn Trace.follow(edit self, company: Size, register: Register) -> Role {
   var stakes = List<Stake>()
   for at, entry in tally.held.entry_list() {
     invariant @extends(old self) and stakes.size == at
+    invariant every node, known in @network.owners {
+      known == ((old @network.owners).get(node) else none)
+    }
+
     invariant every earlier, stake in stakes {
       @node_of.get(tally.held.entry_list()[earlier].key) == stake.owner
         and stake.weight == tally.held.entry_list()[earlier].value
@@ -230,6 +259,7 @@ spec fn Trace.has_on_file(self, company: Size, issued: Int, tally: Tally) -> Boo
 fn Trace.node_for(edit self, party: Party, role: Role) -> Size {
   proved require role != :unresolved(:not_looked_up) or party is :company(_)
   claim @node_of.get(party) == result
+  claim @network.owners == old @network.owners or @network.owners == old @network.owners + [none]
   claim @nodes == old @nodes or @nodes == old @nodes + [Node { party, role }]
   claim @extends(old self)
 
@@ -242,7 +272,8 @@ fn Trace.node_for(edit self, party: Party, role: Role) -> Size {
 
 // Nodes may have been added, but the earlier ones are as they were.
 spec fn Trace.extends(self, earlier: Trace) -> Bool {
-  earlier.nodes.is_prefix_of(@nodes)
+  @threshold == earlier.threshold
+    and earlier.nodes.is_prefix_of(@nodes)
     and every party, at in earlier.node_of { @node_of.get(party) == at }
 }
 
