@@ -3,7 +3,7 @@
 
 import big { Integer }
 import random
-import ./holdings { Question, Report, Trace }
+import ./holdings { Finding, Question, Reason, Report, Trace }
 import ./registry { Answer, Holding, Party, Register }
 import ./shares { Bounds, Threshold, Verdict, whole }
 
@@ -13,8 +13,15 @@ const party_count = 8
 
 // The registry only shows a line that's listed, but it counts either way.
 data Line { holder: Int, shares: Int, is_listed: Bool }
-data Company { lines: List<Line>, is_available: Bool }
-data Group { companies: List<Company>, parent: Int?, threshold: Threshold }
+
+// Whether the registry tells the truth about a company, or else what's wrong with its answer.
+type Filing = sound | unavailable | one_too_many | negative_line | none_issued
+
+// A former holder is still in the register, with no shares.
+data Company { lines: List<Line>, former_holder: Int?, filing: Filing }
+
+// Of the companies that are waiting, a caller that ignores `next_lookup` takes its favorite.
+data Group { companies: List<Company>, parent: Int?, threshold: Threshold, favorites: List<Int> }
 
 fn random_group(seed: u64, most_shares: Int) -> Group {
   var rng = random.new(seed), companies = List<Company>()
@@ -26,11 +33,23 @@ fn random_group(seed: u64, most_shares: Int) -> Group {
       lines.push(Line { holder: rng.below(party_count), shares, is_listed: rng.below(12) > 0 })
     }
 
-    companies.push(Company { lines, is_available: rng.below(12) > 0 })
+    filing: Filing = match rng.below(36) {
+      0..=2 => :unavailable
+      3 => :one_too_many
+      4 => :negative_line
+      5 => :none_issued
+      else => :sound
+    }
+
+    former_holder: Int? = if rng.below(4) == 0 { rng.below(party_count) } else { none }
+    companies.push(Company { lines, former_holder, filing })
   }
 
   parent: Int? = if rng.below(2) == 0 { 1 + rng.below(company_count - 1) } else { none }
-  Group { companies, parent, threshold: Threshold { numerator: rng.below(7), denominator: 6 } }
+  threshold = Threshold { numerator: rng.below(7), denominator: 6 }
+  var favorites = List.filled_by(company_count, each => Int(each))
+  rng.shuffle(edit favorites)
+  Group { companies, parent, threshold, favorites }
 }
 
 fn party(number: Int) -> Party {
@@ -42,16 +61,59 @@ fn number_of(id: Str) -> Int { id.to_int() else panic("an id is a number") }
 fn Company.issued(self) -> Int { @lines.sum(line => line.shares) }
 
 fn Company.answer(self) -> Answer {
-  if not @is_available { return :unavailable }
-  if @lines.is_empty() { return :ownerless }
-
   listed = @lines.filter(line => line.is_listed)
-  holdings = listed.map(line => Holding { holder: party(line.holder), shares: line.shares })
-  :register(Register { issued: @issued(), holdings })
+  var holdings = listed.map(line => Holding { holder: party(line.holder), shares: line.shares })
+  if @former_holder is some(holder) {
+    holdings.insert(holdings.size / 2, Holding { holder: party(holder), shares: 0 })
+  }
+
+  match @filing {
+    :sound if @lines.is_empty() => :ownerless
+    :sound => :register(Register { issued: @issued(), holdings })
+    :unavailable => :unavailable
+    :one_too_many => :register(Register { issued: listed.sum(line => line.shares) - 1, holdings })
+    :negative_line => {
+      holdings.push(Holding { holder: party(party_count - 1), shares: -1 })
+      :register(Register { issued: @issued(), holdings })
+    }
+    :none_issued => :register(Register { issued: 0, holdings: [] })
+  }
 }
 
-fn Group.trace(self) -> Trace {
-  Trace.new(Question { business: "0", parent: @parent.map(n => "{n}"), threshold: @threshold })
+// Whether the answers so far show this line of a company's register.
+fn Group.shows(self, fetched: [Int], company: Int, line: Line) -> Bool {
+  fetched.has(company) and @companies[company].filing == :sound and line.is_listed
+}
+
+fn Group.has_met(self, fetched: [Int], number: Int) -> Bool {
+  number == 0 or fetched.any(company => {
+    @companies[company].lines.any(line => line.holder == number and @shows(fetched, company, line))
+  })
+}
+
+fn Group.is_waiting(self, fetched: [Int], company: Int) -> Bool {
+  @has_met(fetched, company) and not fetched.has(company) and @parent != company
+}
+
+type Order = largest_first | favorite_first
+data Step { trace: Trace, fetched: List<Int> }
+
+// Returns the trace before any lookup, and after each one.
+fn Group.steps(self, order: Order) -> List<Step> {
+  question = Question { business: "0", parent: @parent.map(n => "{n}"), threshold: @threshold }
+  var trace = Trace.new(question), fetched = List<Int>(), steps = List<Step>()
+  loop {
+    steps.push(Step { trace, fetched })
+    next: Int? = match order {
+      :largest_first => trace.next_lookup().map(lookup => number_of(lookup.company))
+      :favorite_first => @favorites.first_where(company => @is_waiting(fetched, company))
+    }
+
+    company = next else return steps
+    expect not fetched.has(company)
+    fetched.push(company)
+    trace.record("{company}", @companies[company].answer())
+  }
 }
 
 data Fraction { top: Integer, bottom: Integer }
@@ -113,16 +175,29 @@ fn Group.expect_true_of(self, holder: Int, bounds: Bounds, verdict: Verdict) {
 
 // Expects that this is all that reaches a party by the answers so far, apart from rounding.
 fn Group.expect_reached(self, holder: Int, share: Int, fetched: [Int], rounding: Int) {
-  known = @exact_share(
-    holder,
-    (at, line) => fetched.has(at) and @companies[at].is_available and line.is_listed,
-  )
+  known = @exact_share(holder, (at, line) => @shows(fetched, at, line))
   expect known.versus(share, whole) >= 0 and known.versus(share + rounding, whole) <= 0
 }
 
-fn Group.expect_right(self, report: Report, fetched: [Int]) {
+fn findings_in(report: Report) -> List<Finding> {
   var findings = copy report.holders
   if report.parent is some(parent) { findings.push(parent) }
+  findings
+}
+
+// Why all that reaches a company should stop there, if it should.
+fn Group.reason_to_stop(self, fetched: [Int], company: Int) -> Reason? {
+  if not fetched.has(company) { return :not_looked_up }
+
+  match @companies[company].filing {
+    :sound => none
+    :unavailable => :unavailable
+    :one_too_many | :negative_line | :none_issued => :impossible_register
+  }
+}
+
+fn Group.expect_right(self, report: Report, fetched: [Int]) {
+  findings = findings_in(report)
   expect report.attributed == findings.sum(finding => finding.bounds.lower)
   expect report.unresolved == report.gaps.sum(gap => gap.share)
   expect report.attributed + report.unresolved + report.rounding == whole
@@ -138,51 +213,92 @@ fn Group.expect_right(self, report: Report, fetched: [Int]) {
       @expect_true_of(number, report.unseen_bounds, report.unseen_verdict)
     }
 
-    if not fetched.has(number) {
-      waiting = report.gaps.filter(gap => gap.company == "{number}").sum(gap => gap.share)
-      @expect_reached(number, waiting, fetched, report.rounding)
+    gaps = report.gaps.filter(gap => gap.company == "{number}")
+    if @reason_to_stop(fetched, number) is some(reason) {
+      expect gaps.size <= 1 and gaps.all(gap => gap.reason == reason)
+      @expect_reached(number, gaps.sum(gap => gap.share), fetched, report.rounding)
+    } else {
+      has_unlisted = @companies[number].lines.any(line => not line.is_listed)
+      expect gaps.all(
+        gap => gap.reason == if has_unlisted { :unlisted_holders } else { :closed_loop }
+      )
     }
   }
 }
 
+// Expects that the report lists the parent, and just the ultimate holders that have been met.
+fn Group.expect_listed(self, report: Report, fetched: [Int]) {
+  expect report.parent?.holder == @parent.map(number => party(number))
+  for number in 0..party_count {
+    is_ultimate = if number < company_count {
+      fetched.has(number) and @companies[number].answer() == :ownerless
+    } else {
+      @has_met(fetched, number)
+    }
+
+    times_listed = report.holders.count(finding => finding.holder == party(number))
+    expect times_listed == if is_ultimate { 1 } else { 0 }
+  }
+
+  expect report.holders.map(finding => -finding.bounds.lower).is_sorted()
+  expect report.gaps.map(gap => -gap.share).is_sorted()
+}
+
+fn is_within(inner: Bounds, outer: Bounds) -> Bool {
+  outer.lower <= inner.lower and inner.upper <= outer.upper
+}
+
 fn expect_no_looser(before: Report, after: Report) {
-  for earlier in before.holders {
-    expect after.holders.any(later => {
-      later.holder == earlier.holder
-        and later.bounds.lower >= earlier.bounds.lower
-        and later.bounds.upper <= earlier.bounds.upper
-    })
+  earlier = findings_in(before)
+  later = findings_in(after)
+  expect earlier.all(finding => later.any(other => other.holder == finding.holder))
+  expect is_within(after.unseen_bounds, before.unseen_bounds)
+  for finding in later {
+    // A holder who has just been found was an unseen one.
+    bounds = earlier.first_where(other => other.holder == finding.holder)?.bounds
+    expect is_within(finding.bounds, bounds else before.unseen_bounds)
   }
 }
 
-// Looks up every company that the trace asks for, checks each step, and returns the last report.
-fn Group.trace_checked(self) -> Report {
-  var trace = @trace(), fetched = List<Int>()
-  while trace.next_lookup() is some(lookup) {
-    before = trace.report()
-    largest = before.gaps.first_where(gap => gap.reason == :not_looked_up)
-    expect largest?.company == lookup.company and largest?.share == lookup.share
+// Expects that the trace asks for the largest gap that it could explain, and takes no answer for a
+// company that isn't waiting.
+fn Group.expect_waiting(self, step: Step, report: Report) {
+  lookup = step.trace.next_lookup()
+  largest = report.gaps.first_where(gap => gap.reason == :not_looked_up)
+  expect largest?.company == lookup?.company and largest?.share == lookup?.share
 
-    company = number_of(lookup.company)
-    expect not fetched.has(company)
-    fetched.push(company)
-    trace.record(lookup.company, @companies[company].answer())
-    @expect_right(trace.report(), fetched)
-    expect_no_looser(before, trace.report())
+  for company in 0..company_count {
+    if @is_waiting(step.fetched, company) { continue }
+
+    var trace = copy step.trace
+    expect trace.record("{company}", :ownerless) fails _
+  }
+}
+
+// Looks up every company that's waiting, checks each step, and returns the last report.
+fn Group.trace_checked(self, order: Order) -> Report {
+  steps = @steps(order)
+  reports = steps.map(step => step.trace.report())
+  for at, step in steps {
+    @expect_right(reports[at], step.fetched)
+    @expect_listed(reports[at], step.fetched)
+    @expect_waiting(step, reports[at])
+    if at > 0 { expect_no_looser(reports[at - 1], reports[at]) }
   }
 
-  expect trace.report().gaps.all(gap => gap.reason != :not_looked_up)
-  trace.report()
+  last = reports[reports.size - 1]
+  expect last.gaps.all(gap => gap.reason != :not_looked_up)
+  last
 }
 
 test "with ordinary stakes, the bounds hold and little is lost to rounding" {
-  seed = u64(each(0..2000))
-  expect random_group(seed, most_shares: 20).trace_checked().rounding < whole / 1_000_000_000
+  group = random_group(u64(each(0..2000)), most_shares: 20)
+  expect group.trace_checked(each(Order.all)).rounding < whole / 1_000_000_000
 }
 
 test "the bounds hold when stakes differ by 18 orders of magnitude" {
-  seed = u64(each(0..2000))
-  _ = random_group(seed, most_shares: whole).trace_checked()
+  group = random_group(u64(each(0..2000)), most_shares: whole)
+  _ = group.trace_checked(each(Order.all))
 }
 
 // The verdicts that the question asks for. Those of holders who haven't been found are alike.
@@ -197,12 +313,10 @@ fn verdicts(report: Report) -> List<Verdict> {
 
 test "once a question is settled, no later lookup changes its verdicts" {
   group = random_group(u64(each(0..2000)), most_shares: 20)
-  var trace = group.trace(), settled: List<Verdict>? = none
-  while trace.next_lookup() is some(lookup) {
-    if settled is none and trace.is_settled() { settled = verdicts(trace.report()) }
-    trace.record(lookup.company, group.companies[number_of(lookup.company)].answer())
+  steps = group.steps(:largest_first)
+  settled = steps.find_where(step => step.trace.is_settled()) else panic("it ends up settled")
+  for later in steps[settled..] {
+    expect later.trace.is_settled()
+    expect verdicts(later.trace.report()) == verdicts(steps[settled].trace.report())
   }
-
-  expect trace.is_settled()
-  expect settled is none or settled == verdicts(trace.report())
 }
