@@ -301,22 +301,66 @@ test "the bounds hold when stakes differ by 18 orders of magnitude" {
   _ = group.trace_checked(each(Order.all))
 }
 
+// Nobody's register lists this person.
+const stranger = party_count
+
 // The verdicts that the question asks for. Those of holders who haven't been found are alike.
-fn verdicts(report: Report) -> List<Verdict> {
+fn verdicts(trace: Trace) -> List<Verdict> {
+  report = trace.report(0)
   if report.parent is some(parent) { return [parent.verdict] }
 
-  List.filled_by(party_count, number => {
+  found = List.filled_by(stranger + 1, number => {
     report.holders.first_where(finding => finding.holder == party(number))?.verdict
       else report.unseen_verdict
   })
+
+  found + [report.unseen_verdict]
 }
 
-test "once a question is settled, no later lookup changes its verdicts" {
-  group = random_group(u64(each(0..2000)), most_shares: 20)
-  steps = group.steps(:largest_first)
+// Whether some answers would change a verdict. The most that they can do for a holder is to give it
+// every waiting company, and the most against it is to give them all to others.
+fn could_change(trace: Trace) -> Bool {
+  report = trace.report(0)
+  var answers: List<Answer> = [:ownerless]
+  for holder in findings_in(report).map(finding => finding.holder) + [party(stranger)] {
+    answers.push(:register(Register { issued: 1, holdings: [Holding { holder, shares: 1 }] }))
+  }
+
+  answers.any(answer => {
+    var later = copy trace
+    while later.next_lookup() is some(lookup) { later.record(lookup.company, answer) }
+    verdicts(later) != verdicts(trace)
+  })
+}
+
+fn expect_settled_in_time(steps: [Step]) {
+  for step in steps {
+    expect step.trace.is_settled() == not could_change(step.trace)
+  }
+
   settled = steps.find_where(step => step.trace.is_settled()) else panic("it ends up settled")
   for later in steps[settled..] {
-    expect later.trace.is_settled()
-    expect verdicts(later.trace.report()) == verdicts(steps[settled].trace.report())
+    expect later.trace.is_settled() and verdicts(later.trace) == verdicts(steps[settled].trace)
+  }
+}
+
+test "a question is settled just when no answers could change its verdicts" {
+  group = random_group(u64(each(0..2000)), most_shares: each(20, whole))
+  expect_settled_in_time(group.steps(each(Order.all)))
+}
+
+test "that holds when the waiting share could only just reach the threshold" {
+  group = random_group(u64(each(0..200)), most_shares: each(20, whole))
+  for step in group.steps(:largest_first) {
+    report = step.trace.report(0)
+    waiting = report.gaps.sum(gap => if gap.reason == :not_looked_up { gap.share } else { 0 })
+    for bounds in findings_in(report).map(finding => finding.bounds) + [report.unseen_bounds] {
+      for edge in [bounds.lower + waiting, bounds.upper - waiting] {
+        for numerator in max(edge - 1, 0)..=edge {
+          close = Group { ..group, threshold: Threshold { numerator, denominator: whole } }
+          expect_settled_in_time(close.steps(:largest_first))
+        }
+      }
+    }
   }
 }
