@@ -179,6 +179,24 @@ fn Group.expect_reached(self, holder: Int, share: Int, fetched: [Int], rounding:
   expect known.versus(share, whole) >= 0 and known.versus(share + rounding, whole) <= 0
 }
 
+// Expects that an auditor could follow each chain down through the registers to the business, and
+// that together they don't overstate what the holder owns.
+fn Group.expect_real_chains(self, holder: Int, finding: Finding, fetched: [Int]) {
+  expect @exact_share(holder, (_, _) => true).versus(finding.chains.sum(c => c.share), whole) >= 0
+  for chain in finding.chains {
+    var owner = holder
+    for id in chain.companies {
+      company = number_of(id)
+      lines = @companies[company].lines
+      expect lines.any(line => line.holder == owner and @shows(fetched, company, line))
+      expect chain.companies.count(other => other == id) == 1
+      owner = company
+    }
+
+    expect owner == 0
+  }
+}
+
 fn findings_in(report: Report) -> List<Finding> {
   var findings = copy report.holders
   if report.parent is some(parent) { findings.push(parent) }
@@ -206,6 +224,7 @@ fn Group.expect_right(self, report: Report, fetched: [Int]) {
     if findings.first_where(finding => finding.holder == party(number)) is some(finding) {
       @expect_true_of(number, finding.bounds, finding.verdict)
       @expect_reached(number, finding.bounds.lower, fetched, report.rounding)
+      @expect_real_chains(number, finding, fetched)
       continue
     }
 
