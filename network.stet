@@ -4,7 +4,6 @@
 // when a company closes a loop, one trial lap measures where its shares leave the loop, and those
 // exits become its route. That adds up every lap at once, and keeps the routes free of loops.
 
-import graph { Graph }
 import ./flow { Flow, Split, Truth }
 import ./shares { whole }
 
@@ -16,6 +15,8 @@ pub type Network {
   pub readonly owners: List<Split?>,
   // Where each node sends what reaches it. A node with no route keeps it.
   routes: List<Split?>,
+  // The nodes that have routes, each before those that it sends to.
+  order: List<Size>,
   pub readonly flow: Flow,
 }
   claim @owners.size == @routes.size == @flow.amounts.size
@@ -33,7 +34,7 @@ pub spec fn fits(truth: Truth, splits: [Split?]) -> Bool {
 }
 
 pub fn Network.new() -> Network {
-  Network { owners: [none], routes: [none], flow: Flow.starting_at(business, 1) }
+  Network { owners: [none], routes: [none], order: [], flow: Flow.starting_at(business, 1) }
 }
 
 pub fn Network.add_node(edit self) -> Size {
@@ -54,29 +55,17 @@ pub fn Network.connect(edit self, company: Size, owners: Split) -> Outcome {
   claim @owners == (old @owners).with_item_at(company, owners)
 
   @owners[company] = owners
-  above = @routed_above(owners)
-  route = @route_around_loops(company, owners, above) else return :closed_loop
-  @flow.push(company, route)
-  push_along(@routes, above, edit @flow)
+  leads_back = @leading_back(company)
+  route = @route_around_loops(company, owners, leads_back) else return :closed_loop
   @routes[company] = route
+  onward = [company] + @order.filter(node => not leads_back[node])
+  @order = @order.filter(node => leads_back[node]) + onward
+  push_along(@routes, onward, edit @flow)
   :passed_on
 }
 
-// Returns the nodes with routes that these owners lead to, each before those that it sends to.
-fn Network.routed_above(self, owners: Split) -> List<Size> {
-  links = Graph.of(@routes, (edit links, route) => {
-    if route is some(split) {
-      for stake in split.stakes { links.add(stake.owner) }
-    }
-  })
-
-  // allow(slow-guard): it only looks at each owner once, as the search does.
-  reached = links.postorder(owners.stakes.map(stake => Int(stake.owner)))
-  reached.reversed().map(node => Size(node)).filter(node => @routes[node] is not none)
-}
-
 // Returns where the company's shares go once they've left every loop that leads back to it.
-fn Network.route_around_loops(self, company: Size, owners: Split, above: [Size]) -> Split? {
+fn Network.route_around_loops(self, company: Size, owners: Split, leads_back: [Bool]) -> Split? {
   claim if result is some(route) {
     every truth: Truth {
       if truth.allows(company, owners) and fits(truth, @routes) { truth.allows(company, route) }
@@ -84,25 +73,24 @@ fn Network.route_around_loops(self, company: Size, owners: Split, above: [Size])
   }
 
   others = try owners.without(company)
-  looping = @leading_back(company, above)
-  if looping.is_empty() { return others }
+  if not others.stakes.any(stake => leads_back[stake.owner]) { return others }
 
   var lap = Flow.starting_at(company, @routes.size)
   lap.push(company, others)
-  push_along(@routes, looping, edit lap)
+  push_along(@routes, @order.filter(node => leads_back[node]), edit lap)
   lap.as_split().without(company)
 }
 
-// Returns those of the nodes above a company whose routes lead back to it, in the same order.
-fn Network.leading_back(self, company: Size, above: [Size]) -> List<Size> {
+// Marks a company, and each node whose routes lead to it.
+fn Network.leading_back(self, company: Size) -> List<Bool> {
   var leads_back = List.filled(@routes.size, false)
   leads_back[company] = true
-  for node in reverse above {
+  for node in reverse @order {
     leads_back[node] =
       @routes[node] is some(route) and route.stakes.any(stake => leads_back[stake.owner])
   }
 
-  above.filter(node => leads_back[node])
+  leads_back
 }
 
 fn push_along(routes: [Split?], nodes: [Size], edit flow: Flow) {
@@ -114,6 +102,6 @@ fn push_along(routes: [Split?], nodes: [Size], edit flow: Flow) {
   }
 
   for node in nodes {
-    if routes[node] is some(route) { flow.push(node, route) }
+    if flow.amounts[node] > 0 and routes[node] is some(route) { flow.push(node, route) }
   }
 }
