@@ -13,6 +13,10 @@ pub data Stake { owner: Size, weight: Weight }
 pub data Split { stakes: List<Stake>, total: Weight }
   where stakes.sum(stake => stake.weight) <= total
 
+pub spec fn Split.sends_to(self, node: Int) -> Bool {
+  any stake in @stakes { stake.owner == node }
+}
+
 // How much of each node somebody really owns, as numerators over any common denominator. Only
 // proofs use it. They show that no step credits anybody with more than that.
 pub spec data Truth { owned: List<Int> }
@@ -41,6 +45,10 @@ pub spec fn Truth.share_of(self, amounts: [Int]) -> Int {
 // Leaves out what a company holds of itself. That part would come back to be divided again and
 // again, and so ends up with the other owners, in proportion. Returns none if there are no others.
 pub fn Split.without(self, company: Size) -> Split? {
+  claim if result is some(others) {
+    every stake in others.stakes { stake.owner != company and @sends_to(stake.owner) }
+  }
+
   claim if result is some(others) {
     every truth: Truth {
       if truth.allows(company, self) { truth.allows(company, others) }
@@ -84,6 +92,11 @@ pub fn Flow.add_node(edit self) {
 // more than is theirs.
 pub fn Flow.push(edit self, company: Size, split: Split) {
   claim @amounts.size == old @amounts.size
+  claim every node, amount in @amounts { node == company or amount >= (old @amounts)[node] }
+  claim every node, amount in @amounts {
+    split.sends_to(node) or amount == if node == company { 0 } else { (old @amounts)[node] }
+  }
+
   claim every truth: Truth {
     if truth.allows(company, split) { truth.share_of(@amounts) <= truth.share_of(old @amounts) }
   }
@@ -135,6 +148,7 @@ pub fn Flow.push(edit self, company: Size, split: Split) {
 // Returns how the whole is now divided among the nodes.
 pub fn Flow.as_split(self) -> Split {
   claim result.total == whole
+  claim every stake in result.stakes { stake.owner < @amounts.size and @amounts[stake.owner] > 0 }
   claim every truth: Truth { truth.through(result.stakes) == truth.share_of(@amounts) }
 
   var stakes = List<Stake>()

@@ -4,6 +4,8 @@
 // when a company closes a loop, one trial lap measures where its shares leave the loop, and those
 // exits become its route. That adds up every lap at once, and keeps the routes free of loops.
 
+part proofs/network
+
 import ./flow { Flow, Split, Truth }
 import ./shares { whole }
 
@@ -20,6 +22,14 @@ pub type Network {
   pub readonly flow: Flow,
 }
   claim @owners.size == @routes.size == @flow.amounts.size
+  // Nothing is left behind at a node that has a route.
+  claim every node, route in @routes {
+    route is none or (@flow.amounts[node] == 0 and @owners[node] is not none and @order.has(node))
+  }
+
+  claim every node in @order { node < @routes.size and @routes[node] is not none }
+  claim goes_one_way(@routes, @order)
+  claim stays_within(@routes)
   // Whatever the truth is, if it fits the known owners, the flow credits nobody with more.
   claim every truth: Truth {
     if fits(truth, @owners) {
@@ -33,12 +43,41 @@ pub spec fn fits(truth: Truth, splits: [Split?]) -> Bool {
   }
 }
 
+// Every owner in these splits is one of their nodes.
+pub spec fn stays_within(splits: [Split?]) -> Bool {
+  every known in splits {
+    if known is some(split) {
+      every stake in split.stakes { stake.owner < splits.size }
+    }
+  }
+}
+
+spec fn sends(routes: [Split?], from: Int, to: Int) -> Bool {
+  0 <= from < routes.size and routes[from] is some(route) and route.sends_to(to)
+}
+
+// None of the nodes sends to itself, or to one that comes before it.
+spec fn goes_one_way(routes: [Split?], nodes: [Size]) -> Bool {
+  every later in 0..nodes.size {
+    every earlier in 0..=later { not sends(routes, nodes[later], nodes[earlier]) }
+  }
+}
+
+// Whether a node sends on all that reaches it, so that it holds nothing.
+pub spec fn Network.passes_on(self, node: Int) -> Bool {
+  claim if result { 0 <= node < @flow.amounts.size and @flow.amounts[node] == 0 }
+
+  0 <= node < @routes.size and @routes[node] is not none
+}
+
 pub fn Network.new() -> Network {
   Network { owners: [none], routes: [none], order: [], flow: Flow.starting_at(business, 1) }
 }
 
 pub fn Network.add_node(edit self) -> Size {
   claim result == old @owners.size and @owners == old @owners + [none]
+  claim @flow.amounts == old @flow.amounts + [0]
+  claim every node: Int { @passes_on(node) == (old self).passes_on(node) }
 
   @owners.push(none)
   @routes.push(none)
@@ -52,11 +91,22 @@ pub type Outcome = passed_on | closed_loop
 // Records a company's owners, and pushes what has reached it as far up as it can go.
 pub fn Network.connect(edit self, company: Size, owners: Split) -> Outcome {
   require @owners[company] is none
+  proved require every stake in owners.stakes { stake.owner < @owners.size }
   claim @owners == (old @owners).with_item_at(company, owners)
+  claim every node in 0..@owners.size {
+    @passes_on(node)
+      == if node == company { result == :passed_on } else { (old self).passes_on(node) }
+  }
+
+  // A node that keeps what reaches it never loses any.
+  claim every node, amount in @flow.amounts {
+    @passes_on(node) or amount >= (old @flow.amounts)[node]
+  }
 
   @owners[company] = owners
   leads_back = @leading_back(company)
   route = @route_around_loops(company, owners, leads_back) else return :closed_loop
+  proof new_order_goes_one_way(@routes, @order, company, route, leads_back)
   @routes[company] = route
   onward = [company] + @order.filter(node => not leads_back[node])
   @order = @order.filter(node => leads_back[node]) + onward
@@ -66,6 +116,16 @@ pub fn Network.connect(edit self, company: Size, owners: Split) -> Outcome {
 
 // Returns where the company's shares go once they've left every loop that leads back to it.
 fn Network.route_around_loops(self, company: Size, owners: Split, leads_back: [Bool]) -> Split? {
+  proved require company < @routes.size == leads_back.size
+  proved require every stake in owners.stakes { stake.owner < @routes.size }
+  proved require every node, is_marked in leads_back {
+    not is_marked or node == company or @routes[node] is not none
+  }
+
+  claim if result is some(route) {
+    every stake in route.stakes { stake.owner < @routes.size and not leads_back[stake.owner] }
+  }
+
   claim if result is some(route) {
     every truth: Truth {
       if truth.allows(company, owners) and fits(truth, @routes) { truth.allows(company, route) }
@@ -77,15 +137,33 @@ fn Network.route_around_loops(self, company: Size, owners: Split, leads_back: [B
 
   var lap = Flow.starting_at(company, @routes.size)
   lap.push(company, others)
+  proof both_parts_go_one_way(@routes, @order, leads_back)
   push_along(@routes, @order.filter(node => leads_back[node]), edit lap)
   lap.as_split().without(company)
 }
 
 // Marks a company, and each node whose routes lead to it.
 fn Network.leading_back(self, company: Size) -> List<Bool> {
+  proved require company < @routes.size and @routes[company] is none
+  claim result.size == @routes.size and result[company]
+  claim every node, is_marked in result {
+    not is_marked or node == company or @routes[node] is not none
+  }
+
+  claim every node in @order { is_marked_if_due(@routes, result, node) }
+
   var leads_back = List.filled(@routes.size, false)
   leads_back[company] = true
-  for node in reverse @order {
+  for at, node in reverse @order {
+    invariant leads_back.size == @routes.size and leads_back[company]
+    invariant every each, is_marked in leads_back {
+      not is_marked or each == company or @routes[each] is not none
+    }
+
+    invariant every later in at..@order.size {
+      is_marked_if_due(@routes, leads_back, @order[later])
+    }
+
     leads_back[node] =
       @routes[node] is some(route) and route.stakes.any(stake => leads_back[stake.owner])
   }
@@ -93,15 +171,35 @@ fn Network.leading_back(self, company: Size) -> List<Bool> {
   leads_back
 }
 
+// A node that sends to a marked one is marked too.
+spec fn is_marked_if_due(routes: [Split?], marks: [Bool], node: Int) -> Bool {
+  every to, is_marked in marks {
+    if is_marked and sends(routes, node, to) { marks.get(node) == true }
+  }
+}
+
 fn push_along(routes: [Split?], nodes: [Size], edit flow: Flow) {
+  proved require routes.size == flow.amounts.size and goes_one_way(routes, nodes)
+  proved require every node in nodes { node < routes.size and routes[node] is not none }
   claim flow.amounts.size == old flow.amounts.size
+  claim every node in nodes { flow.amounts[node] == 0 }
+  claim every node, amount in flow.amounts {
+    routes[node] is not none or amount >= (old flow.amounts)[node]
+  }
+
+  claim every to, amount in flow.amounts {
+    amount <= (old flow.amounts)[to] or any node in nodes { sends(routes, node, to) }
+  }
+
   claim every truth: Truth {
     if fits(truth, routes) {
       truth.share_of(flow.amounts) <= truth.share_of(old flow.amounts)
     }
   }
 
-  for node in nodes {
+  for at, node in nodes {
+    invariant every earlier in 0..at { flow.amounts[nodes[earlier]] == 0 }
+
     if flow.amounts[node] > 0 and routes[node] is some(route) { flow.push(node, route) }
   }
 }
