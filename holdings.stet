@@ -53,6 +53,11 @@ pub type Trace {
       node.party is :company(_) and @node_of.get(node.party) == at
     }
   }
+  // A share only goes on from a company whose register was followed, and then all of it does.
+  claim every at, node in @nodes { (node.role == :passed_on) == @network.passes_on(at) }
+  claim every at, node in @nodes {
+    (@network.owners[at] is not none) == (node.role is :passed_on | :unresolved(:closed_loop))
+  }
 
 spec fn Trace.is_waiting_for(self, company: Str) -> Bool {
   @node_of.get(:company(company)) is some(at) and @nodes[at].role == :unresolved(:not_looked_up)
@@ -158,7 +163,8 @@ export fn Trace.record(edit self, company: Str, answer: Answer) fails Unwanted {
 
   // A register that adds up is followed as it stands, and what it leaves out becomes a gap.
   claim if succeeds and answer is :register(register) and register.tally() is some(tally) {
-    @has_on_file(@node_of[:company(company)], register.issued, tally)
+    @network.owners[@node_of[:company(company)]] is some(split)
+      and @is_as_filed(split, register.issued, tally)
   }
 
   // The bounds rest on what's on file, so nothing else gets there, and the question stays the same.
@@ -189,7 +195,14 @@ export fn Trace.record(edit self, company: Str, answer: Answer) fails Unwanted {
   if @nodes[at].role != :unresolved(:not_looked_up) { fail :already_answered(company) }
 
   role: Role = match answer {
-    :register(register) => @follow(at, register)
+    :register(register) => if register.tally() is some(tally) {
+      match @network.connect(at, @split_for(at, register.issued, tally)) {
+        :passed_on => :passed_on
+        :closed_loop => :unresolved(:closed_loop)
+      }
+    } else {
+      :unresolved(:impossible_register)
+    }
     :ownerless => :ultimate
     :unavailable => :unresolved(:unavailable)
   }
@@ -197,21 +210,18 @@ export fn Trace.record(edit self, company: Str, answer: Answer) fails Unwanted {
   @nodes[at].role = role
 }
 
-// Passes a company's share on to the holders in its register, and returns the company's new role.
-fn Trace.follow(edit self, company: Size, register: Register) -> Role {
-  claim result != :unresolved(:not_looked_up)
-  claim @extends(old self)
-  claim if register.tally() is some(tally) { @has_on_file(company, register.issued, tally) }
-  claim every at, known in @network.owners {
-    known == ((old @network.owners).get(at) else none)
-      or (at == company and register.tally() is not none)
-  }
-
+// Returns how a company is divided, and adds nodes for new holders and for any unlisted shares.
+fn Trace.split_for(edit self, company: Size, issued: Int, tally: Tally) -> Split {
+  proved require company < @nodes.size and issued > 0
+  proved require tally.unlisted >= 0 and every _, shares in tally.held { shares > 0 }
+  proved require tally.held.values().sum() + tally.unlisted == issued
+  claim @extends(old self) and @is_as_filed(result, issued, tally)
+  claim every stake in result.stakes { stake.owner < @nodes.size }
+  claim every at, known in @network.owners { known == ((old @network.owners).get(at) else none) }
   claim every node in @nodes[old @nodes.size..] {
     node.role != :ultimate or node.party is :person(_)
   }
 
-  tally = register.tally() else return :unresolved(:impossible_register)
   var stakes = List<Stake>()
   for at, entry in tally.held.entry_list() {
     invariant @extends(old self) and stakes.size == at
@@ -234,15 +244,11 @@ fn Trace.follow(edit self, company: Size, register: Register) -> Role {
     stakes.push(Stake { owner: @network.add_node(), weight: tally.unlisted })
   }
 
-  match @network.connect(company, Split { stakes, total: register.issued }) {
-    :passed_on => :passed_on
-    :closed_loop => :unresolved(:closed_loop)
-  }
+  Split { stakes, total: issued }
 }
 
-// The company has a stake for each holder, and then one for any unlisted shares, which is a gap's.
-spec fn Trace.has_on_file(self, company: Size, issued: Int, tally: Tally) -> Bool {
-  split = @network.owners[company] else return false
+// The split has a stake for each holder, and then one for any unlisted shares, which is a gap's.
+spec fn Trace.is_as_filed(self, split: Split, issued: Int, tally: Tally) -> Bool {
   split.total == issued
     and split.stakes.size == tally.held.size + (if tally.unlisted > 0 { 1 } else { 0 })
     and (every at, entry in tally.held.entry_list() {
@@ -258,6 +264,7 @@ spec fn Trace.has_on_file(self, company: Size, issued: Int, tally: Tally) -> Boo
 // Returns a party's node, and adds one with this role if the party is new.
 fn Trace.node_for(edit self, party: Party, role: Role) -> Size {
   proved require role != :unresolved(:not_looked_up) or party is :company(_)
+  proved require role is :ultimate | :parent | :unresolved(:not_looked_up)
   claim @node_of.get(party) == result
   claim @network.owners == old @network.owners or @network.owners == old @network.owners + [none]
   claim @nodes == old @nodes or @nodes == old @nodes + [Node { party, role }]

@@ -71,6 +71,10 @@ pub spec fn Network.passes_on(self, node: Int) -> Bool {
 }
 
 pub fn Network.new() -> Network {
+  claim result.owners == [none]
+    and result.flow.amounts == [whole]
+    and not result.passes_on(business)
+
   Network { owners: [none], routes: [none], order: [], flow: Flow.starting_at(business, 1) }
 }
 

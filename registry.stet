@@ -42,6 +42,10 @@ pub fn Register.tally(self) -> Tally? {
   }
 
   claim if result is some(tally) {
+    every _, shares in tally.held { shares > 0 }
+  }
+
+  claim if result is some(tally) {
     every party: Party {
       (tally.held.get(party) else 0)
         == @holdings.sum(holding => if holding.holder == party { holding.shares } else { 0 })
