@@ -58,6 +58,7 @@ pub fn Split.without(self, company: Size) -> Split? {
   stakes = @stakes.filter(stake => stake.owner != company)
   if stakes.is_empty() { return none }
 
+  proof own_weight_fits(@stakes, company)
   own = @stakes.sum(stake => if stake.owner == company { stake.weight } else { 0 })
   prove every truth: Truth {
     truth.through(@stakes) == truth.through(stakes) + own * truth.of(company)
@@ -91,7 +92,9 @@ pub fn Flow.add_node(edit self) {
 // Passes all that's at `company` to its owners. Each part is rounded down, so that no owner gets
 // more than is theirs.
 pub fn Flow.push(edit self, company: Size, split: Split) {
-  claim @amounts.size == old @amounts.size
+  proved require company < @amounts.size
+  proved require every stake in split.stakes { stake.owner < @amounts.size }
+  claim @amounts.size == old @amounts.size and @rounding >= old @rounding
   claim every node, amount in @amounts { node == company or amount >= (old @amounts)[node] }
   claim every node, amount in @amounts {
     split.sends_to(node) or amount == if node == company { 0 } else { (old @amounts)[node] }
@@ -112,6 +115,9 @@ pub fn Flow.push(edit self, company: Size, split: Split) {
   }
 
   for at, stake in split.stakes {
+    invariant (old @rounding + amount - @rounding) * split.total
+      <= amount * split.stakes[..at].sum(each => each.weight)
+
     // The parts that have been handed out are worth no more than their stakes in the amount.
     invariant every truth: Truth {
       (truth.share_of(@amounts) - truth.share_of(emptied)) * split.total
@@ -120,6 +126,7 @@ pub fn Flow.push(edit self, company: Size, split: Split) {
 
     spec before = @amounts
     part = portion(amount, stake.weight, split.total)
+    proof parts_fit(old @rounding + amount - @rounding, part, amount, split, at)
     @rounding -= part
     @amounts[stake.owner] += part
     prove every truth: Truth {
@@ -153,6 +160,7 @@ pub fn Flow.as_split(self) -> Split {
 
   var stakes = List<Stake>()
   for owner, amount in @amounts {
+    invariant stakes.sum(stake => stake.weight) == @amounts[..owner].sum()
     invariant every truth: Truth { truth.through(stakes) == truth.share_of(@amounts[..owner]) }
 
     if amount > 0 { stakes.push(Stake { owner, weight: amount }) }

@@ -3,6 +3,9 @@
 // The caller keeps its access to the registry. It asks a Trace which company to look up, and
 // records the registry's answer, for as long as it cares to pay.
 
+// A panic could close a trace whose lookups have been paid for.
+must not panic
+
 part report, proofs/bounds
 
 import ./chains { Chains }
@@ -152,6 +155,7 @@ Unwanted is Shown {
 // Records the registry's answer for a company, which is then never asked for again. It may be any
 // company that's waiting for a lookup, and not only the next.
 export fn Trace.record(edit self, company: Str, answer: Answer) fails Unwanted {
+  claim terminates
   claim succeeds == (old self).is_waiting_for(company)
   claim if fails { identical(self, old self) }
 
@@ -244,6 +248,7 @@ fn Trace.split_for(edit self, company: Size, issued: Int, tally: Tally) -> Split
     stakes.push(Stake { owner: @network.add_node(), weight: tally.unlisted })
   }
 
+  // allow(slow-guard): it only looks at each stake once, as the loop above does.
   Split { stakes, total: issued }
 }
 
@@ -284,4 +289,8 @@ spec fn Trace.extends(self, earlier: Trace) -> Bool {
     and every party, at in earlier.node_of { @node_of.get(party) == at }
 }
 
-fn Trace.amount_at(self, node: Size) -> Share { @network.flow.amounts[node] }
+fn Trace.amount_at(self, node: Size) -> Share {
+  proved require node < @nodes.size
+
+  @network.flow.amounts[node]
+}

@@ -21,7 +21,7 @@ pub type Network {
   order: List<Size>,
   pub readonly flow: Flow,
 }
-  claim @owners.size == @routes.size == @flow.amounts.size
+  claim business < @owners.size and @owners.size == @routes.size == @flow.amounts.size
   // Nothing is left behind at a node that has a route.
   claim every node, route in @routes {
     route is none or (@flow.amounts[node] == 0 and @owners[node] is not none and @order.has(node))
@@ -29,7 +29,7 @@ pub type Network {
 
   claim every node in @order { node < @routes.size and @routes[node] is not none }
   claim goes_one_way(@routes, @order)
-  claim stays_within(@routes)
+  claim stays_within(@owners) and stays_within(@routes)
   // Whatever the truth is, if it fits the known owners, the flow credits nobody with more.
   claim every truth: Truth {
     if fits(truth, @owners) {
@@ -109,22 +109,32 @@ pub fn Network.connect(edit self, company: Size, owners: Split) -> Outcome {
 
   @owners[company] = owners
   leads_back = @leading_back(company)
-  route = @route_around_loops(company, owners, leads_back) else return :closed_loop
+  proof both_parts_go_one_way(@routes, @order, leads_back)
+  below = @order.filter(node => leads_back[node])
+  route = @route_around_loops(company, owners, leads_back, below) else return :closed_loop
   proof new_order_goes_one_way(@routes, @order, company, route, leads_back)
   @routes[company] = route
   onward = [company] + @order.filter(node => not leads_back[node])
-  @order = @order.filter(node => leads_back[node]) + onward
+  @order = below + onward
   push_along(@routes, onward, edit @flow)
   :passed_on
 }
 
 // Returns where the company's shares go once they've left every loop that leads back to it.
-fn Network.route_around_loops(self, company: Size, owners: Split, leads_back: [Bool]) -> Split? {
+fn Network.route_around_loops(
+  self,
+  company: Size,
+  owners: Split,
+  leads_back: [Bool],
+  below: [Size],
+) -> Split? {
   proved require company < @routes.size == leads_back.size
   proved require every stake in owners.stakes { stake.owner < @routes.size }
   proved require every node, is_marked in leads_back {
-    not is_marked or node == company or @routes[node] is not none
+    not is_marked or node == company or below.has(node)
   }
+
+  proved require goes_one_way(@routes, below) and every node in below { @passes_on(node) }
 
   claim if result is some(route) {
     every stake in route.stakes { stake.owner < @routes.size and not leads_back[stake.owner] }
@@ -141,8 +151,7 @@ fn Network.route_around_loops(self, company: Size, owners: Split, leads_back: [B
 
   var lap = Flow.starting_at(company, @routes.size)
   lap.push(company, others)
-  proof both_parts_go_one_way(@routes, @order, leads_back)
-  push_along(@routes, @order.filter(node => leads_back[node]), edit lap)
+  push_along(@routes, below, edit lap)
   lap.as_split().without(company)
 }
 
@@ -183,7 +192,8 @@ spec fn is_marked_if_due(routes: [Split?], marks: [Bool], node: Int) -> Bool {
 }
 
 fn push_along(routes: [Split?], nodes: [Size], edit flow: Flow) {
-  proved require routes.size == flow.amounts.size and goes_one_way(routes, nodes)
+  proved require routes.size == flow.amounts.size and stays_within(routes)
+  proved require goes_one_way(routes, nodes)
   proved require every node in nodes { node < routes.size and routes[node] is not none }
   claim flow.amounts.size == old flow.amounts.size
   claim every node in nodes { flow.amounts[node] == 0 }

@@ -77,6 +77,7 @@ spec fn Trace.is_right(self, finding: Finding) -> Bool {
 // Returns what's known so far, with up to `max_chains` chains for each holder. It can be called at
 // any time, and the trace can go on afterward.
 export fn Trace.report(self, max_chains: Size = 3) -> Report {
+  claim terminates
   claim result.attributed + result.unresolved + result.rounding == whole
 
   // **True bounds,** and verdicts that come from them.
@@ -135,7 +136,7 @@ export fn Trace.is_settled(self) -> Bool {
 }
 
 fn Trace.finding(self, holder: Size, totals: Totals, chains: Chains) -> Finding {
-  proved require totals.ultimate == @ultimate_total()
+  proved require totals.ultimate == @ultimate_total() and chains.node_count() == @nodes.size
   proved require holder < @nodes.size and @nodes[holder].role is :ultimate | :parent
   claim @is_right(result)
 
@@ -154,6 +155,9 @@ fn Trace.finding(self, holder: Size, totals: Totals, chains: Chains) -> Finding 
 
 // A holder owns what has reached it, and may own all that hasn't reached another ultimate holder.
 fn Trace.bounds_of(self, holder: Size, totals: Totals) -> Bounds {
+  proved require holder < @nodes.size and totals.ultimate == @ultimate_total()
+
+  proof holders_fit(self, holder, @nodes.size)
   lower = @amount_at(holder)
   with_others = if @nodes[holder].role == :ultimate {
     totals.ultimate - lower

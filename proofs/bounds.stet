@@ -97,3 +97,17 @@ proof fn others_have_theirs(trace: Trace, others: Truth, holder: Int, all: Int, 
 
   if count > 0 { others_have_theirs(trace, others, holder, all, count - 1) }
 }
+
+// Among the first `count` nodes, a holder and the other ultimate holders have no more than all do.
+proof fn holders_fit(trace: Trace, holder: Int, count: Int) {
+  require 0 <= holder < trace.nodes.size, 0 <= count <= trace.nodes.size
+
+  spec others = range_list(0, count).sum(node => trace.ultimate_amount(node))
+    - if holder < count { trace.ultimate_amount(holder) } else { 0 }
+
+  claim 0 <= others
+  claim others + (if holder < count { trace.network.flow.amounts[holder] } else { 0 })
+    <= trace.network.flow.amounts[..count].sum()
+
+  if count > 0 { holders_fit(trace, holder, count - 1) }
+}

@@ -48,3 +48,19 @@ proof fn parts_are_fair(gained: Int, amount: Int, total: Int, through: Int, owne
   require amount >= 0, total > 0, gained * total <= amount * through
   claim if through <= total * owned { gained <= amount * owned }
 }
+
+proof fn own_weight_fits(stakes: [Stake], company: Size) {
+  claim stakes.sum(stake => if stake.owner == company { stake.weight } else { 0 })
+    <= stakes.sum(stake => stake.weight)
+}
+
+// The parts never come to more than the amount that's being divided.
+proof fn parts_fit(given: Int, part: Int, amount: Int, split: Split, at: Int) {
+  require 0 <= at < split.stakes.size, amount >= 0
+  require given * split.total <= amount * split.stakes[..at].sum(stake => stake.weight)
+  require part * split.total <= amount * split.stakes[at].weight
+  claim (given + part) * split.total <= amount * split.stakes[..at + 1].sum(stake => stake.weight)
+  claim given + part <= amount
+
+  prove split.stakes[..at + 1].sum(stake => stake.weight) <= split.total
+}
