@@ -43,13 +43,17 @@ data Node { party: Party, role: Role }
 
 // One question, and all that the registry has said about it so far.
 pub type Trace {
-  threshold: Threshold,
+  question: Question,
   nodes: List<Node>,
   node_of: Map<Party, Size>,
   network: Network,
 }
   claim @nodes.size == @network.owners.size
   claim every party, at in @node_of { at < @nodes.size and @nodes[at].party == party }
+  // The whole starts at the question's business, and the only parent is the one that it names.
+  claim @node_of.get(:company(@question.business)) == network.business
+  claim (@parent_node() is none) == (@question.parent is none)
+  claim every at, node in @nodes { (node.role == :parent) == (@parent_node() == at) }
   // A company has only one node that can wait for a lookup.
   claim every at, node in @nodes {
     if node.role == :unresolved(:not_looked_up) {
@@ -61,6 +65,8 @@ pub type Trace {
   claim every at, node in @nodes {
     (@network.owners[at] is not none) == (node.role is :passed_on | :unresolved(:closed_loop))
   }
+
+spec fn Trace.parent_node(self) -> Size? { @node_of.get(:company(try @question.parent)) }
 
 spec fn Trace.is_waiting_for(self, company: Str) -> Bool {
   @node_of.get(:company(company)) is some(at) and @nodes[at].role == :unresolved(:not_looked_up)
@@ -86,8 +92,7 @@ OwnParent is Shown {
 export fn Trace.new(question: Question) -> Trace fails OwnParent {
   claim fails == (question.parent == question.business)
   claim if succeeds {
-    result.threshold == question.threshold
-      and result.node_of.get(:company(question.business)) == network.business
+    result.question == question
       and result.is_waiting_for(question.business)
       and result.network.owners.all(known => known is none)
       and result.nodes.all(node => node.role != :ultimate)
@@ -96,15 +101,14 @@ export fn Trace.new(question: Question) -> Trace fails OwnParent {
   if question.parent == question.business { fail OwnParent { business: question.business } }
 
   business = Party.company(question.business)
-  var trace = Trace {
-    threshold: question.threshold,
-    nodes: [Node { party: business, role: :unresolved(:not_looked_up) }],
-    node_of: Map.of_pairs([(business, network.business)]),
-    network: Network.new(),
+  var nodes: List<Node> = [Node { party: business, role: :unresolved(:not_looked_up) }]
+  var node_of = Map.of_pairs([(business, Size(network.business))]), start = Network.new()
+  if question.parent is some(parent) {
+    nodes.push(Node { party: :company(parent), role: :parent })
+    node_of[:company(parent)] = start.add_node()
   }
 
-  if question.parent is some(parent) { _ = trace.node_for(:company(parent), :parent) }
-  trace
+  Trace { question, nodes, node_of, network: start }
 }
 
 // A company to look up, and how much of the business is waiting there to be explained.
@@ -179,7 +183,7 @@ export fn Trace.record(edit self, company: Str, answer: Answer) fails Unwanted {
         and register.tally() is not none)
   }
 
-  claim @threshold == old @threshold
+  claim @question == old @question
   claim every party, at in old @node_of { @node_of.get(party) == at }
 
   // **Missing stays missing.** Only a waiting company changes its role, so a gap never becomes a
@@ -269,7 +273,7 @@ spec fn Trace.is_as_filed(self, split: Split, issued: Int, tally: Tally) -> Bool
 // Returns a party's node, and adds one with this role if the party is new.
 fn Trace.node_for(edit self, party: Party, role: Role) -> Size {
   proved require role != :unresolved(:not_looked_up) or party is :company(_)
-  proved require role is :ultimate | :parent | :unresolved(:not_looked_up)
+  proved require role is :ultimate | :unresolved(:not_looked_up)
   claim @node_of.get(party) == result
   claim @network.owners == old @network.owners or @network.owners == old @network.owners + [none]
   claim @nodes == old @nodes or @nodes == old @nodes + [Node { party, role }]
@@ -284,7 +288,7 @@ fn Trace.node_for(edit self, party: Party, role: Role) -> Size {
 
 // Nodes may have been added, but the earlier ones are as they were.
 spec fn Trace.extends(self, earlier: Trace) -> Bool {
-  @threshold == earlier.threshold
+  @question == earlier.question
     and earlier.nodes.is_prefix_of(@nodes)
     and every party, at in earlier.node_of { @node_of.get(party) == at }
 }

@@ -66,11 +66,9 @@ spec fn Trace.encloses(self, bounds: Bounds, holder: Int) -> Bool {
   }
 }
 
-spec fn Trace.is_right(self, finding: Finding) -> Bool {
-  finding.verdict == @threshold.verdict(finding.bounds) and any at, node in @nodes {
-    node.party == finding.holder
-      and node.role is :ultimate | :parent
-      and @encloses(finding.bounds, at)
+spec fn Trace.is_right(self, finding: Finding, role: Role) -> Bool {
+  finding.verdict == @question.threshold.verdict(finding.bounds) and any at, node in @nodes {
+    node.party == finding.holder and node.role == role and @encloses(finding.bounds, at)
   }
 }
 
@@ -80,16 +78,21 @@ export fn Trace.report(self, max_chains: Size = 3) -> Report {
   claim terminates
   claim result.attributed + result.unresolved + result.rounding == whole
 
+  // There's a parent just if the question named one, and it's that company.
+  claim result.parent?.holder == @question.parent.map(id => Party.company(id))
+
   // **True bounds,** and verdicts that come from them.
-  claim every finding in result.holders { @is_right(finding) }
-  claim if result.parent is some(finding) { @is_right(finding) }
+  claim every finding in result.holders { @is_right(finding, :ultimate) }
+  claim if result.parent is some(finding) { @is_right(finding, :parent) }
   claim @encloses(result.unseen_bounds, @nodes.size)
-  claim result.unseen_verdict == @threshold.verdict(result.unseen_bounds)
+  claim result.unseen_verdict == @question.threshold.verdict(result.unseen_bounds)
 
   totals = @totals()
   chains = Chains.find(@network.owners, max_chains)
   var parent: Finding? = none, holders = List<Finding>(), gaps = List<Gap>()
   for at, node in @nodes {
+    invariant (parent is not none) == (@parent_node() is some(named) and named < at)
+
     share = @amount_at(at)
     match node.role {
       :parent => parent = @finding(at, totals, chains)
@@ -109,7 +112,7 @@ export fn Trace.report(self, max_chains: Size = 3) -> Report {
     parent,
     holders,
     unseen_bounds,
-    unseen_verdict: @threshold.verdict(unseen_bounds),
+    unseen_verdict: @question.threshold.verdict(unseen_bounds),
     gaps,
     attributed: totals.ultimate + totals.parent,
     unresolved: totals.waiting + totals.stuck,
@@ -123,29 +126,30 @@ export fn Trace.report(self, max_chains: Size = 3) -> Report {
 export fn Trace.is_settled(self) -> Bool {
   totals = @totals()
   if @nodes.find_where(node => node.role == :parent) is some(parent) {
-    return not @threshold.could_decide(@bounds_of(parent, totals), totals.waiting)
+    return not @question.threshold.could_decide(@bounds_of(parent, totals), totals.waiting)
   }
 
   for at, node in @nodes {
-    if node.role == :ultimate and @threshold.could_decide(@bounds_of(at, totals), totals.waiting) {
+    if node.role == :ultimate
+        and @question.threshold.could_decide(@bounds_of(at, totals), totals.waiting) {
       return false
     }
   }
 
-  not @threshold.could_decide(totals.unseen_bounds(), totals.waiting)
+  not @question.threshold.could_decide(totals.unseen_bounds(), totals.waiting)
 }
 
 fn Trace.finding(self, holder: Size, totals: Totals, chains: Chains) -> Finding {
   proved require totals.ultimate == @ultimate_total() and chains.node_count() == @nodes.size
   proved require holder < @nodes.size and @nodes[holder].role is :ultimate | :parent
-  claim @is_right(result)
+  claim @is_right(result, @nodes[holder].role)
 
   bounds = @bounds_of(holder, totals)
   proof bounds_enclose(self, bounds, holder)
   Finding {
     holder: @nodes[holder].party,
     bounds,
-    verdict: @threshold.verdict(bounds),
+    verdict: @question.threshold.verdict(bounds),
     chains: chains.to(holder).map(found => Chain {
       companies: found.nodes.map(node => copy @nodes[node].party.id()),
       share: found.share,
