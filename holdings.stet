@@ -54,11 +54,12 @@ pub type Trace {
   claim @node_of.get(:company(@question.business)) == network.business
   claim (@parent_node() is none) == (@question.parent is none)
   claim every at, node in @nodes { (node.role == :parent) == (@parent_node() == at) }
-  // A company has only one node that can wait for a lookup.
+  // A party has only one node, and only a company can wait for a lookup.
   claim every at, node in @nodes {
-    if node.role == :unresolved(:not_looked_up) {
-      node.party is :company(_) and @node_of.get(node.party) == at
-    }
+    node.role == :unresolved(:unlisted_holders) or @node_of.get(node.party) == at
+  }
+  claim every node in @nodes {
+    node.role != :unresolved(:not_looked_up) or node.party is :company(_)
   }
   // A share only goes on from a company whose register was followed, and then all of it does.
   claim every at, node in @nodes { (node.role == :passed_on) == @network.passes_on(at) }

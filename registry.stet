@@ -5,6 +5,8 @@
 pub type Party = person(Text) | company(Text)
 
 pub fn Party.id(self) -> Str {
+  claim self == :person(result) or self == :company(result)
+
   match self {
     :person(id) | :company(id) => id
   }

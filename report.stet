@@ -72,11 +72,39 @@ spec fn Trace.is_right(self, finding: Finding, role: Role) -> Bool {
   }
 }
 
+spec fn Trace.is_gap_at(self, gap: Gap, at: Int) -> Bool {
+  node = @nodes.get(at) else return false
+  node.party.id() == gap.company
+    and node.role == :unresolved(gap.reason)
+    and @network.flow.amounts[at] == gap.share > 0
+}
+
 // Returns what's known so far, with up to `max_chains` chains for each holder. It can be called at
 // any time, and the trace can go on afterward.
 export fn Trace.report(self, max_chains: Size = 3) -> Report {
   claim terminates
+
+  // **The whole is accounted for,** by what's listed and not only by the totals.
   claim result.attributed + result.unresolved + result.rounding == whole
+  claim result.attributed
+    == result.holders.sum(finding => finding.bounds.lower) + (result.parent?.bounds.lower else 0)
+  claim result.unresolved == result.gaps.sum(gap => gap.share)
+
+  // It lists each ultimate holder once, and each gap with its own company, reason and share.
+  claim result.holders.size == @nodes.count(node => node.role == :ultimate)
+  claim every node in @nodes {
+    node.role != :ultimate or result.holders.any(finding => finding.holder == node.party)
+  }
+
+  claim every gap in result.gaps {
+    any at in 0..@nodes.size { @is_gap_at(gap, at) }
+  }
+
+  claim every at, node in @nodes {
+    if node.role is :unresolved(_) and @amount_at(at) > 0 {
+      any gap in result.gaps { @is_gap_at(gap, at) }
+    }
+  }
 
   // There's a parent just if the question named one, and it's that company.
   claim result.parent?.holder == @question.parent.map(id => Party.company(id))
@@ -92,6 +120,28 @@ export fn Trace.report(self, max_chains: Size = 3) -> Report {
   var parent: Finding? = none, holders = List<Finding>(), gaps = List<Gap>()
   for at, node in @nodes {
     invariant (parent is not none) == (@parent_node() is some(named) and named < at)
+    invariant if parent is some(finding) { finding.bounds.lower == @parent_amount() }
+    invariant holders.sum(finding => finding.bounds.lower)
+      == range_list(0, at).sum(each => @ultimate_amount(each))
+    invariant holders.sum(finding => finding.bounds.lower)
+        + (parent?.bounds.lower else 0)
+        + gaps.sum(gap => gap.share)
+      == @network.flow.amounts[..at].sum()
+    invariant holders.size == @nodes[..at].count(each => each.role == :ultimate)
+    invariant every earlier in 0..at {
+      @nodes[earlier].role != :ultimate
+        or holders.any(finding => finding.holder == @nodes[earlier].party)
+    }
+
+    invariant every gap in gaps {
+      any earlier in 0..@nodes.size { @is_gap_at(gap, earlier) }
+    }
+
+    invariant every earlier in 0..at {
+      if @nodes[earlier].role is :unresolved(_) and @amount_at(earlier) > 0 {
+        any gap in gaps { @is_gap_at(gap, earlier) }
+      }
+    }
 
     share = @amount_at(at)
     match node.role {
@@ -143,6 +193,7 @@ fn Trace.finding(self, holder: Size, totals: Totals, chains: Chains) -> Finding 
   proved require totals.ultimate == @ultimate_total() and chains.node_count() == @nodes.size
   proved require holder < @nodes.size and @nodes[holder].role is :ultimate | :parent
   claim @is_right(result, @nodes[holder].role)
+  claim result.holder == @nodes[holder].party and result.bounds.lower == @amount_at(holder)
 
   bounds = @bounds_of(holder, totals)
   proof bounds_enclose(self, bounds, holder)
@@ -189,18 +240,26 @@ spec fn Trace.ultimate_total(self) -> Int {
   range_list(0, @nodes.size).sum(node => @ultimate_amount(node))
 }
 
+spec fn Trace.parent_amount(self) -> Int {
+  if @parent_node() is some(at) { @network.flow.amounts[at] } else { 0 }
+}
+
 fn Trace.totals(self) -> Totals {
-  claim result.ultimate == @ultimate_total()
+  claim result.ultimate == @ultimate_total() and result.parent == @parent_amount()
   claim result.ultimate + result.parent + result.waiting + result.stuck
     == @network.flow.amounts.sum()
 
   var totals = Totals {}
   for at, share in @network.flow.amounts {
+    invariant totals.parent
+      == if @parent_node() is some(named) and named < at { @parent_amount() } else { 0 }
+
     match @nodes[at].role {
       :ultimate => totals.ultimate += share
       :parent => totals.parent += share
       :unresolved(:not_looked_up) => totals.waiting += share
-      :unresolved(_) | :passed_on => totals.stuck += share
+      :unresolved(_) => totals.stuck += share
+      :passed_on => {}
     }
   }
 
