@@ -6,7 +6,7 @@
 // A panic could close a trace whose lookups have been paid for.
 must not panic
 
-part report, proofs/bounds
+part report, proofs/bounds, proofs/later
 
 import ./chains { Chains }
 import ./flow { Split, Stake, Truth }
@@ -81,6 +81,17 @@ spec fn Trace.is_done_with(self, company: Str) -> Bool {
 // The share of the business that has reached a company, and not gone on.
 spec fn Trace.share_at(self, company: Str) -> Int {
   if @node_of.get(:company(company)) is some(at) { @network.flow.amounts[at] } else { 0 }
+}
+
+// Since the earlier trace, nothing has moved but shares that were waiting for a lookup.
+spec fn Trace.comes_after(self, earlier: Trace) -> Bool {
+  @question == earlier.question
+    and @nodes.size >= earlier.nodes.size
+    and @network.flow.rounding >= earlier.network.flow.rounding
+    and every at, node in earlier.nodes {
+      node.role == :unresolved(:not_looked_up)
+        or (@nodes[at] == node and @network.flow.amounts[at] >= earlier.network.flow.amounts[at])
+    }
 }
 
 pub type OwnParent { pub business: Text }
@@ -187,12 +198,14 @@ export fn Trace.record(edit self, company: Str, answer: Answer) fails Unwanted {
   claim @question == old @question
   claim every party, at in old @node_of { @node_of.get(party) == at }
 
-  // **Missing stays missing.** Only a waiting company changes its role, so a gap never becomes a
-  // holder. Nor does a company, unless the registry says that it has no owners.
-  claim every at, node in old @nodes {
-    node.role == :unresolved(:not_looked_up) or @nodes[at] == node
+  // **Missing stays missing.** Only a waiting company changes its role or loses any of its share,
+  // so a gap never shrinks or becomes a holder. That carries over any number of answers.
+  claim @comes_after(old self)
+  claim every earlier: Trace {
+    if (old self).comes_after(earlier) { @comes_after(earlier) }
   }
 
+  // A company only becomes a holder if the registry says that it has no owners.
   claim every at, node in @nodes {
     if node.role == :ultimate and (old @nodes).get(at)?.role != :ultimate {
       node.party is :person(_) or (node.party == :company(company) and answer == :ownerless)
@@ -291,6 +304,8 @@ fn Trace.node_for(edit self, party: Party, role: Role) -> Size {
 spec fn Trace.extends(self, earlier: Trace) -> Bool {
   @question == earlier.question
     and earlier.nodes.is_prefix_of(@nodes)
+    and earlier.network.flow.amounts.is_prefix_of(@network.flow.amounts)
+    and @network.flow.rounding == earlier.network.flow.rounding
     and every party, at in earlier.node_of { @node_of.get(party) == at }
 }
 

@@ -80,7 +80,7 @@ pub fn Network.new() -> Network {
 
 pub fn Network.add_node(edit self) -> Size {
   claim result == old @owners.size and @owners == old @owners + [none]
-  claim @flow.amounts == old @flow.amounts + [0]
+  claim @flow.amounts == old @flow.amounts + [0] and @flow.rounding == old @flow.rounding
   claim every node: Int { @passes_on(node) == (old self).passes_on(node) }
 
   @owners.push(none)
@@ -102,7 +102,8 @@ pub fn Network.connect(edit self, company: Size, owners: Split) -> Outcome {
       == if node == company { result == :passed_on } else { (old self).passes_on(node) }
   }
 
-  // A node that keeps what reaches it never loses any.
+  // A node that keeps what reaches it never loses any, and nor does rounding.
+  claim @flow.rounding >= old @flow.rounding
   claim every node, amount in @flow.amounts {
     @passes_on(node) or amount >= (old @flow.amounts)[node]
   }
@@ -195,7 +196,7 @@ fn push_along(routes: [Split?], nodes: [Size], edit flow: Flow) {
   proved require routes.size == flow.amounts.size and stays_within(routes)
   proved require goes_one_way(routes, nodes)
   proved require every node in nodes { node < routes.size and routes[node] is not none }
-  claim flow.amounts.size == old flow.amounts.size
+  claim flow.amounts.size == old flow.amounts.size and flow.rounding >= old flow.rounding
   claim every node in nodes { flow.amounts[node] == 0 }
   claim every node, amount in flow.amounts {
     routes[node] is not none or amount >= (old flow.amounts)[node]

@@ -66,9 +66,24 @@ spec fn Trace.encloses(self, bounds: Bounds, holder: Int) -> Bool {
   }
 }
 
+// The bounds that a report gives a node. One that isn't a holder, or not yet, has an unseen
+// holder's.
+spec fn Trace.least(self, node: Int) -> Int {
+  if @nodes.get(node)?.role is some(:ultimate | :parent) { @network.flow.amounts[node] } else { 0 }
+}
+
+spec fn Trace.most(self, node: Int) -> Int { whole - @ultimate_total() + @ultimate_amount(node) }
+
+spec fn Trace.has_bounds(self, node: Int, bounds: Bounds) -> Bool {
+  bounds.lower == @least(node) and bounds.upper == @most(node)
+}
+
 spec fn Trace.is_right(self, finding: Finding, role: Role) -> Bool {
   finding.verdict == @question.threshold.verdict(finding.bounds) and any at, node in @nodes {
-    node.party == finding.holder and node.role == role and @encloses(finding.bounds, at)
+    node.party == finding.holder
+      and node.role == role
+      and @has_bounds(at, finding.bounds)
+      and @encloses(finding.bounds, at)
   }
 }
 
@@ -112,7 +127,8 @@ export fn Trace.report(self, max_chains: Size = 3) -> Report {
   // **True bounds,** and verdicts that come from them.
   claim every finding in result.holders { @is_right(finding, :ultimate) }
   claim if result.parent is some(finding) { @is_right(finding, :parent) }
-  claim @encloses(result.unseen_bounds, @nodes.size)
+  claim @has_bounds(@nodes.size, result.unseen_bounds)
+    and @encloses(result.unseen_bounds, @nodes.size)
   claim result.unseen_verdict == @question.threshold.verdict(result.unseen_bounds)
 
   totals = @totals()
@@ -212,6 +228,8 @@ fn Trace.finding(self, holder: Size, totals: Totals, chains: Chains) -> Finding 
 fn Trace.bounds_of(self, holder: Size, totals: Totals) -> Bounds {
   proved require holder < @nodes.size and totals.ultimate == @ultimate_total()
 
+  claim if @nodes[holder].role is :ultimate | :parent { @has_bounds(holder, result) }
+
   proof holders_fit(self, holder, @nodes.size)
   lower = @amount_at(holder)
   with_others = if @nodes[holder].role == :ultimate {
@@ -238,6 +256,27 @@ spec fn Trace.ultimate_amount(self, node: Int) -> Int {
 
 spec fn Trace.ultimate_total(self) -> Int {
   range_list(0, @nodes.size).sum(node => @ultimate_amount(node))
+}
+
+spec fn Trace.waiting_amount(self, node: Int) -> Int {
+  if @nodes.get(node)?.role == :unresolved(:not_looked_up) {
+    @network.flow.amounts[node]
+  } else {
+    0
+  }
+}
+
+spec fn Trace.waiting_total(self) -> Int {
+  range_list(0, @nodes.size).sum(node => @waiting_amount(node))
+}
+
+// **Bounds only tighten,** and by no more than the share that was waiting for lookups.
+pub proof fn bounds_only_tighten(earlier: Trace, later: Trace, node: Int) {
+  require later.comes_after(earlier)
+  claim 0 <= later.least(node) - earlier.least(node) <= earlier.waiting_total()
+  claim 0 <= earlier.most(node) - later.most(node) <= earlier.waiting_total()
+
+  gains_were_waiting(earlier, later, node, later.nodes.size)
 }
 
 spec fn Trace.parent_amount(self) -> Int {
