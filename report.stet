@@ -82,6 +82,7 @@ spec fn Trace.is_right(self, finding: Finding, role: Role) -> Bool {
   finding.verdict == @question.threshold.verdict(finding.bounds) and any at, node in @nodes {
     node.party == finding.holder
       and node.role == role
+      and finding.verdict == @verdict_on(at)
       and @has_bounds(at, finding.bounds)
       and @encloses(finding.bounds, at)
   }
@@ -129,7 +130,9 @@ export fn Trace.report(self, max_chains: Size = 3) -> Report {
   claim if result.parent is some(finding) { @is_right(finding, :parent) }
   claim @has_bounds(@nodes.size, result.unseen_bounds)
     and @encloses(result.unseen_bounds, @nodes.size)
-  claim result.unseen_verdict == @question.threshold.verdict(result.unseen_bounds)
+  claim result.unseen_verdict
+    == @question.threshold.verdict(result.unseen_bounds)
+    == @verdict_on(@nodes.size)
 
   totals = @totals()
   chains = Chains.find(@network.owners, max_chains)
@@ -186,16 +189,56 @@ export fn Trace.report(self, max_chains: Size = 3) -> Report {
   }
 }
 
+// The question is about the parent, or else about every node and those that haven't been met.
+spec fn Trace.asks_about(self, node: Int) -> Bool {
+  @question.parent is none or @parent_node() == node
+}
+
+spec fn Trace.is_over_threshold(self, share: Int) -> Bool {
+  share * @question.threshold.denominator > @question.threshold.numerator * whole
+}
+
+spec fn Trace.verdict_on(self, node: Int) -> Verdict {
+  if @is_over_threshold(@least(node)) { return :above }
+  if @is_over_threshold(@most(node)) { :undecided } else { :at_or_below }
+}
+
+// The node would get a verdict if all that's waiting went to it, or else if all went to others.
+spec fn Trace.hangs_on_lookups(self, node: Int) -> Bool {
+  @verdict_on(node) == :undecided
+    and (@is_over_threshold(@least(node) + @waiting_total())
+      or not @is_over_threshold(@most(node) - @waiting_total()))
+}
+
 // Whether more lookups would be wasted on the question, because they couldn't change the parent's
 // verdict, or any ultimate holder's if no parent was named. The verdict may be `undecided`, if too
 // much is missing. More lookups may still tighten the bounds.
 export fn Trace.is_settled(self) -> Bool {
+  // **No wasted lookups.** It goes on just while enough is waiting to decide such a verdict.
+  claim result
+    == every node in 0..=@nodes.size { not (@asks_about(node) and @hangs_on_lookups(node)) }
+
+  // **It's safe to stop.** No answers could change a verdict that the question asks for.
+  claim every later: Trace {
+    if result and later.comes_after(self) {
+      every node in 0..=later.nodes.size {
+        not @asks_about(node) or later.verdict_on(node) == @verdict_on(node)
+      }
+    }
+  } by {
+    verdicts_are_final(self, later)
+  }
+
   totals = @totals()
   if @nodes.find_where(node => node.role == :parent) is some(parent) {
     return not @question.threshold.could_decide(@bounds_of(parent, totals), totals.waiting)
   }
 
   for at, node in @nodes {
+    invariant every earlier in 0..at {
+      @nodes[earlier].role != :ultimate or not @hangs_on_lookups(earlier)
+    }
+
     if node.role == :ultimate
         and @question.threshold.could_decide(@bounds_of(at, totals), totals.waiting) {
       return false
@@ -285,6 +328,7 @@ spec fn Trace.parent_amount(self) -> Int {
 
 fn Trace.totals(self) -> Totals {
   claim result.ultimate == @ultimate_total() and result.parent == @parent_amount()
+  claim result.waiting == @waiting_total()
   claim result.ultimate + result.parent + result.waiting + result.stuck
     == @network.flow.amounts.sum()
 

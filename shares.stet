@@ -49,6 +49,12 @@ pub fn Threshold.could_decide(self, bounds: Bounds, amount: Share) -> Bool {
     }
   }
 
+  // It says yes just when moving one of them that far would give a verdict where there's none.
+  claim result
+    == (@verdict(bounds) == :undecided
+      and ((bounds.lower + amount) * @denominator > @numerator * whole
+        or (bounds.upper - amount) * @denominator <= @numerator * whole))
+
   if @verdict(bounds) != :undecided { return false }
 
   step = min(amount, bounds.upper - bounds.lower)

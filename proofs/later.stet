@@ -38,3 +38,27 @@ proof fn gains_were_waiting(earlier: Trace, later: Trace, holder: Int, count: In
     one_gain(earlier, later, count - 1)
   }
 }
+
+proof fn verdicts_are_final(earlier: Trace, later: Trace) {
+  require later.comes_after(earlier)
+  require every node in 0..=earlier.nodes.size {
+    not (earlier.asks_about(node) and earlier.hangs_on_lookups(node))
+  }
+
+  claim every node in 0..=later.nodes.size {
+    if earlier.asks_about(node) { later.verdict_on(node) == earlier.verdict_on(node) }
+  } by {
+    // A node that hadn't been met was an unseen holder.
+    prove not earlier.hangs_on_lookups(min(node, earlier.nodes.size))
+    verdict_is_final(earlier, later, node)
+  }
+}
+
+proof fn verdict_is_final(earlier: Trace, later: Trace, node: Int) {
+  require later.comes_after(earlier), not earlier.hangs_on_lookups(node)
+  claim later.verdict_on(node) == earlier.verdict_on(node)
+
+  bounds_only_tighten(earlier, later, node)
+  if 0 <= node < later.nodes.size { holders_fit(later, node, later.nodes.size) }
+  prove later.least(node) <= later.most(node)
+}
