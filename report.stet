@@ -55,6 +55,38 @@ spec fn Trace.is_possible(self, truth: Truth, holder: Int) -> Bool {
     }
 }
 
+// **The bounds are about something.** However much of the parent and each gap the holder owns, some
+// possible truth agrees. So `is_possible` rules out no way of filling the gaps.
+pub proof fn every_filling_is_possible(trace: Trace, holder: Int, filling: Truth) {
+  require holder == trace.nodes.size or trace.nodes.get(holder)?.role is some(:ultimate | :parent)
+  require filling.owned.size == trace.nodes.size + 1 and is_fraction_of(filling, holder)
+  require every at, node in trace.nodes {
+    node.role != :ultimate or at == holder or filling.of(at) == 0
+  }
+
+  claim any truth: Truth {
+    truth.of(holder) > 0
+      and trace.is_possible(truth, holder)
+      and every at, known in trace.network.owners {
+        known is not none or is_alike_at(truth, filling, holder, at)
+      }
+  }
+
+  spec truth = solved(trace.network.owners, filling, holder, trace.nodes.size)
+  is_solved(trace.network.owners, filling, holder, trace.nodes.size)
+  prove trace.is_possible(truth, holder)
+}
+
+// The holder owns from none to all of each node.
+spec fn is_fraction_of(truth: Truth, holder: Int) -> Bool {
+  truth.of(holder) > 0 and every owned in truth.owned { 0 <= owned <= truth.of(holder) }
+}
+
+// Both give the holder the same fraction of this node, though their units may differ.
+spec fn is_alike_at(a: Truth, b: Truth, holder: Int, node: Int) -> Bool {
+  a.of(node) * b.of(holder) == b.of(node) * a.of(holder)
+}
+
 // However the gaps are filled, the holder's share of the business is within the bounds.
 spec fn Trace.encloses(self, bounds: Bounds, holder: Int) -> Bool {
   every truth: Truth {
