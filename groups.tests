@@ -1,0 +1,171 @@
+// Generates small groups of companies, traces them, and works out who really owns them by solving
+// the ownership equations in big integers.
+
+import big { Integer }
+import random
+import ./holdings { Question, Trace }
+import ./registry { Answer, Holding, Party, Register }
+import ./shares { Threshold }
+
+// Parties are numbered, with the companies first. Company 0 is the business.
+pub const company_count = 5
+pub const party_count = 8
+
+// The registry only shows a line that's listed, but it counts either way.
+pub data Line { holder: Int, shares: Int, is_listed: Bool }
+
+// Whether the registry tells the truth about a company, or else what's wrong with its answer.
+pub type Filing = sound | unavailable | one_too_many | negative_line | none_issued
+
+// A former holder is still in the register, with no shares.
+pub data Company { lines: List<Line>, former_holder: Int?, filing: Filing }
+
+// Of the companies that are waiting, a caller that ignores `next_lookup` takes its favorite.
+pub data Group {
+  companies: List<Company>,
+  parent: Int?,
+  threshold: Threshold,
+  favorites: List<Int>,
+}
+
+pub fn random_group(seed: u64, most_shares: Int) -> Group {
+  var rng = random.new(seed), companies = List<Company>()
+  for _ in 0..company_count {
+    var lines = List<Line>()
+    line_count = if rng.below(12) == 0 { 0 } else { 1 + rng.below(4) }
+    for _ in 0..line_count {
+      shares = 1 + rng.below(if rng.below(2) == 0 { 3 } else { most_shares })
+      lines.push(Line { holder: rng.below(party_count), shares, is_listed: rng.below(12) > 0 })
+    }
+
+    filing: Filing = match rng.below(36) {
+      0..=2 => :unavailable
+      3 => :one_too_many
+      4 => :negative_line
+      5 => :none_issued
+      else => :sound
+    }
+
+    former_holder: Int? = if rng.below(4) == 0 { rng.below(party_count) } else { none }
+    companies.push(Company { lines, former_holder, filing })
+  }
+
+  parent: Int? = if rng.below(2) == 0 { 1 + rng.below(company_count - 1) } else { none }
+  threshold = Threshold { numerator: rng.below(7), denominator: 6 }
+  var favorites = List.filled_by(company_count, each => Int(each))
+  rng.shuffle(edit favorites)
+  Group { companies, parent, threshold, favorites }
+}
+
+pub fn party(number: Int) -> Party {
+  if number < company_count { :company("{number}") } else { :person("{number}") }
+}
+
+pub fn number_of(id: Str) -> Int { id.to_int() else panic("an id is a number") }
+
+fn Company.issued(self) -> Int { @lines.sum(line => line.shares) }
+
+pub fn Company.answer(self) -> Answer {
+  listed = @lines.filter(line => line.is_listed)
+  var holdings = listed.map(line => Holding { holder: party(line.holder), shares: line.shares })
+  if @former_holder is some(holder) {
+    holdings.insert(holdings.size / 2, Holding { holder: party(holder), shares: 0 })
+  }
+
+  match @filing {
+    :sound if @lines.is_empty() => :ownerless
+    :sound => :register(Register { issued: @issued(), holdings })
+    :unavailable => :unavailable
+    :one_too_many => :register(Register { issued: listed.sum(line => line.shares) - 1, holdings })
+    :negative_line => {
+      holdings.push(Holding { holder: party(party_count - 1), shares: -1 })
+      :register(Register { issued: @issued(), holdings })
+    }
+    :none_issued => :register(Register { issued: 0, holdings: [] })
+  }
+}
+
+// Whether the answers so far show this line of a company's register.
+pub fn Group.shows(self, fetched: [Int], company: Int, line: Line) -> Bool {
+  fetched.has(company) and @companies[company].filing == :sound and line.is_listed
+}
+
+pub fn Group.has_met(self, fetched: [Int], number: Int) -> Bool {
+  number == 0 or fetched.any(company => {
+    @companies[company].lines.any(line => line.holder == number and @shows(fetched, company, line))
+  })
+}
+
+pub fn Group.is_waiting(self, fetched: [Int], company: Int) -> Bool {
+  @has_met(fetched, company) and not fetched.has(company) and @parent != company
+}
+
+pub type Order = largest_first | favorite_first
+pub data Step { trace: Trace, fetched: List<Int> }
+
+// Returns the trace before any lookup, and after each one.
+pub fn Group.steps(self, order: Order) -> List<Step> {
+  question = Question { business: "0", parent: @parent.map(n => "{n}"), threshold: @threshold }
+  var trace = Trace.new(question), fetched = List<Int>(), steps = List<Step>()
+  loop {
+    steps.push(Step { trace, fetched })
+    next: Int? = match order {
+      :largest_first => trace.next_lookup().map(lookup => number_of(lookup.company))
+      :favorite_first => @favorites.first_where(company => @is_waiting(fetched, company))
+    }
+
+    company = next else return steps
+    expect not fetched.has(company)
+    fetched.push(company)
+    trace.record("{company}", @companies[company].answer())
+  }
+}
+
+pub data Fraction { top: Integer, bottom: Integer }
+
+// Returns -1, 0 or 1 as the fraction is less than, equal to or more than `top / bottom`.
+pub fn Fraction.versus(self, top: Int, bottom: Int) -> Int {
+  @top.mul_int(bottom).sub(@bottom.mul_int(top)).sign()
+}
+
+// A company's owners hold, between them, what it has: for each company c other than the holder,
+// issued(c) * x(c) is the sum of shares * x(owner), and x(holder) is 1. This solves for x(0), from
+// the lines that count.
+pub fn Group.exact_share(self, holder: Int, counts: fn(Int, Line) -> Bool) -> Fraction {
+  var is_owned = List.filled_by(party_count, each => each == holder)
+  for _ in 0..company_count {
+    for at, company in @companies {
+      if company.lines.any(line => counts(at, line) and is_owned[line.holder]) {
+        is_owned[at] = true
+      }
+    }
+  }
+
+  // There's an equation for each party, with its constant in the last column.
+  var rows = List<List<Integer>>()
+  for at in 0..party_count {
+    var row = List.filled(party_count + 1, 0)
+    row[at] = 1
+    if at == holder {
+      row[party_count] = 1
+    } else if is_owned[at] {
+      row[at] = @companies[at].issued()
+      for line in @companies[at].lines {
+        if counts(at, line) { row[line.holder] -= line.shares }
+      }
+    }
+
+    rows.push(row.map(n => Integer.from_int(n)))
+  }
+
+  for at in reverse 1..party_count {
+    pivot = rows[at]
+    for other in 0..at {
+      row = rows[other]
+      if row[at].is_zero() { continue }
+      rows[other] = List.filled_by(row.size, k => row[k].mul(pivot[at]).sub(pivot[k].mul(row[at])))
+    }
+  }
+
+  Fraction { top: rows[0][party_count], bottom: rows[0][0] }
+}
