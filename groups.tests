@@ -128,10 +128,31 @@ pub fn Fraction.versus(self, top: Int, bottom: Int) -> Int {
   @top.mul_int(bottom).sub(@bottom.mul_int(top)).sign()
 }
 
-// A company's owners hold, between them, what it has: for each company c other than the holder,
-// issued(c) * x(c) is the sum of shares * x(owner), and x(holder) is 1. This solves for x(0), from
-// the lines that count.
+// Returns the top and the bottom in lowest terms, where they have to fit in an Int.
+pub fn Fraction.reduced(self) -> (Int, Int) {
+  var divisor = copy @bottom, rest = copy @top
+  while divisor.div_rem_floor(rest) is some(division) {
+    (divisor, rest) = (rest, division.remainder)
+  }
+
+  top = @top.div_rounded(divisor, :floor)?.to_int() else panic("the stakes are small")
+  bottom = @bottom.div_rounded(divisor, :floor)?.to_int() else panic("the stakes are small")
+  (top, bottom)
+}
+
+// Returns how much of the business the holder owns, by the lines that count.
 pub fn Group.exact_share(self, holder: Int, counts: fn(Int, Line) -> Bool) -> Fraction {
+  @exact_share_of(0, holder, counts)
+}
+
+// A company's owners hold, between them, what it has: for each company c other than the holder,
+// issued(c) * x(c) is the sum of shares * x(owner), and x(holder) is 1. This solves for x(owned).
+pub fn Group.exact_share_of(
+  self,
+  owned: Int,
+  holder: Int,
+  counts: fn(Int, Line) -> Bool,
+) -> Fraction {
   var is_owned = List.filled_by(party_count, each => each == holder)
   for _ in 0..company_count {
     for at, company in @companies {
@@ -158,14 +179,16 @@ pub fn Group.exact_share(self, holder: Int, counts: fn(Int, Line) -> Bool) -> Fr
     rows.push(row.map(n => Integer.from_int(n)))
   }
 
-  for at in reverse 1..party_count {
+  for at in reverse 0..party_count {
+    if at == owned { continue }
+
     pivot = rows[at]
-    for other in 0..at {
+    for other in 0..party_count {
       row = rows[other]
-      if row[at].is_zero() { continue }
+      if (other >= at and other != owned) or row[at].is_zero() { continue }
       rows[other] = List.filled_by(row.size, k => row[k].mul(pivot[at]).sub(pivot[k].mul(row[at])))
     }
   }
 
-  Fraction { top: rows[0][party_count], bottom: rows[0][0] }
+  Fraction { top: rows[owned][party_count], bottom: rows[owned][owned] }
 }

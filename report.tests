@@ -1,3 +1,5 @@
+import ./flow { Truth }
+import ./groups { Group, Order, number_of, party_count, random_group }
 import ./helpers { owned_by, percent, register_of, shop_trace }
 import ./holdings { Gap }
 import ./shares { Bounds, whole }
@@ -120,4 +122,57 @@ test "with no parent, it goes on while an unseen holder could be above the thres
   expect not trace.is_settled()
   trace.record("A", owned_by([("ann", 60), ("B", 40)]))
   expect trace.is_settled()
+}
+
+// How much of a node the holder really owns, as a top and a bottom.
+fn real_share(group: Group, node: Node, holder: Int) -> (Int, Int) {
+  number = number_of(node.party.id())
+  if node.role != :unresolved(:unlisted_holders) {
+    return group.exact_share_of(number, holder, (_, _) => true).reduced()
+  }
+
+  unlisted = group.companies[number].lines.filter(line => not line.is_listed)
+  parts = unlisted.map(line => group.exact_share_of(line.holder, holder, (_, _) => true).reduced())
+  bottom = common_bottom(parts)
+  var top = 0
+  for at, part in parts { top += unlisted[at].shares * part.0 * (bottom / part.1) }
+  (top, bottom * unlisted.sum(line => line.shares))
+}
+
+fn common_bottom(fractions: [(Int, Int)]) -> Int {
+  var common = 1
+  for (_, bottom) in fractions { common = common / common.gcd(bottom) * bottom }
+  common
+}
+
+// Only a claim can call `is_possible`, so this tries it on each call.
+fn expect_possible(trace: Trace, owned: List<Int>, holder: Int) {
+  tested claim trace.is_possible(Truth { owned }, holder)
+
+  expect owned[holder] > 0
+}
+
+test "a real group's ownership is one of the truths that the bounds are proved for" {
+  group = random_group(u64(each(0..300)), most_shares: 5)
+  for step in group.steps(each(Order.all)) {
+    for holder in 0..party_count {
+      is_ultimate = group.companies.get(holder)?.lines.is_empty() else true
+      if not is_ultimate and group.parent != holder { continue }
+
+      nodes = step.trace.nodes
+      found = nodes.find_where(
+        node => node.party == groups.party(holder) and node.role is :ultimate | :parent
+      )
+
+      // A holder who hasn't been found comes after the last node, and owns all of itself.
+      var shares = nodes.map(node => real_share(group, node, holder))
+      if found is none { shares.push((1, 1)) }
+      all = common_bottom(shares)
+      expect_possible(
+        step.trace,
+        shares.map(((top, bottom)) => top * (all / bottom)),
+        found else nodes.size,
+      )
+    }
+  }
 }
