@@ -40,7 +40,6 @@ pub fn Chains.find(owners: [Split?], limit: Size) -> Chains {
   var chains = Chains { ending_at: List.filled(owners.size, List<Size>()) }, queue = Heap<Link>()
   queue.push(Link { node: business, share: whole, below: none }, is_larger)
   while queue.pop(is_larger) is some(link) {
-    invariant chains.ending_at.size == owners.size
     invariant every each in queue.items() { each.is_within(owners.size, chains.links.size) }
     decreases (chains.ending_at.sum(ends => max(limit - ends.size, 0)), queue.size)
 
@@ -51,8 +50,6 @@ pub fn Chains.find(owners: [Split?], limit: Size) -> Chains {
     chains.ending_at[link.node].push(below)
     split = owners[link.node]?.without(link.node) else continue
     for stake in split.stakes {
-      invariant every each in queue.items() { each.is_within(owners.size, chains.links.size) }
-
       share = portion(link.share, stake.weight, split.total)
       if share > 0 {
         queue.push(Link { node: stake.owner, share, below }, is_larger)
@@ -78,7 +75,6 @@ fn Chains.nodes_below(self, link: Link) -> List<Size> {
 
   var nodes = List<Size>(), next = link.below
   while next is some(at) {
-    invariant (next else -1) < @links.size
     decreases (next else -1) + 1
 
     nodes.push(@links[at].node)

@@ -115,6 +115,7 @@ pub fn Flow.push(edit self, company: Size, split: Split) {
   }
 
   for at, stake in split.stakes {
+    // No more has been handed out than the stakes so far come to.
     invariant (old @rounding + amount - @rounding) * split.total
       <= amount * split.stakes[..at].sum(each => each.weight)
 

@@ -247,14 +247,6 @@ fn Trace.split_for(edit self, company: Size, issued: Int, tally: Tally) -> Split
   var stakes = List<Stake>()
   for at, entry in tally.held.entry_list() {
     invariant @extends(old self) and stakes.size == at
-    invariant every node, known in @network.owners {
-      known == ((old @network.owners).get(node) else none)
-    }
-
-    invariant every earlier, stake in stakes {
-      @node_of.get(tally.held.entry_list()[earlier].key) == stake.owner
-        and stake.weight == tally.held.entry_list()[earlier].value
-    }
 
     (holder, weight) = (entry.key, entry.value)
     role: Role = if holder is :person(_) { :ultimate } else { :unresolved(:not_looked_up) }

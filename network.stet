@@ -169,11 +169,7 @@ fn Network.leading_back(self, company: Size) -> List<Bool> {
   var leads_back = List.filled(@routes.size, false)
   leads_back[company] = true
   for at, node in reverse @order {
-    invariant leads_back.size == @routes.size and leads_back[company]
-    invariant every each, is_marked in leads_back {
-      not is_marked or each == company or @routes[each] is not none
-    }
-
+    // The later nodes' marks are final, since none of them sends to an earlier one.
     invariant every later in at..@order.size {
       is_marked_if_due(@routes, leads_back, @order[later])
     }
@@ -213,6 +209,7 @@ fn push_along(routes: [Split?], nodes: [Size], edit flow: Flow) {
   }
 
   for at, node in nodes {
+    // A node that has been emptied stays empty, since no later one sends to it.
     invariant every earlier in 0..at { flow.amounts[nodes[earlier]] == 0 }
 
     if flow.amounts[node] > 0 and routes[node] is some(route) { flow.push(node, route) }

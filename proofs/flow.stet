@@ -61,6 +61,4 @@ proof fn parts_fit(given: Int, part: Int, amount: Int, split: Split, at: Int) {
   require part * split.total <= amount * split.stakes[at].weight
   claim (given + part) * split.total <= amount * split.stakes[..at + 1].sum(stake => stake.weight)
   claim given + part <= amount
-
-  prove split.stakes[..at + 1].sum(stake => stake.weight) <= split.total
 }

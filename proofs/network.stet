@@ -37,13 +37,13 @@ proof fn new_order_goes_one_way(
     every to in below { not sends(after, from, to) }
   }
 
-  prove goes_one_way(after, order)
   both_parts_go_one_way(after, order, leads_back)
   join_one_way(after, [company], order.filter(node => not leads_back[node]))
   prove every from in onward {
     every to in below { not sends(after, from, to) }
   }
 
+  // Nothing onward sends back down, so the two parts can be joined.
   join_one_way(after, below, onward)
 }
 

@@ -72,7 +72,6 @@ proof fn is_solved(owners: [Split?], filling: Truth, holder: Int, count: Int) {
       spec low = solved(owners, none_owned, holder, company)
       spec high = solved(owners, all_owned, holder, company)
       one_more_is_solved(owners, filling, holder, company, split, low, high)
-      prove solved(owners, filling, holder, count) == balanced(low, high, company, split)
     } else {
       is_solved(owners, filling, holder, company)
     }
@@ -96,6 +95,7 @@ proof fn one_more_is_solved(
 
   prove low.of(company) == 0 and high.of(company) == high.of(holder)
 
+  // So neither the excess nor the shortfall is negative.
   at_most_all(low, holder, split)
   at_most_all(high, holder, split)
   spec excess = low.through(split.stakes)
@@ -147,8 +147,6 @@ proof fn blend_is_fraction(a: Truth, a_parts: Int, b: Truth, b_parts: Int, holde
   require a.owned.size == b.owned.size, a_parts >= 0, b_parts >= 0, a_parts + b_parts > 0
   require is_fraction_of(a, holder), is_fraction_of(b, holder)
   claim is_fraction_of(blend(a, a_parts, b, b_parts), holder)
-
-  blend_of(a, a_parts, b, b_parts, holder)
 }
 
 proof fn blend_is_alike(
@@ -165,5 +163,4 @@ proof fn blend_is_alike(
   claim is_alike_at(blend(a, a_parts, b, b_parts), filling, holder, node)
 
   blend_of(a, a_parts, b, b_parts, node)
-  blend_of(a, a_parts, b, b_parts, holder)
 }
