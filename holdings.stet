@@ -106,6 +106,7 @@ export fn Trace.new(question: Question) -> Trace fails OwnParent {
   claim if succeeds {
     result.question == question
       and result.is_waiting_for(question.business)
+      and result.share_at(question.business) == whole
       and result.network.owners.all(known => known is none)
       and result.nodes.all(node => node.role != :ultimate)
   }
@@ -181,6 +182,12 @@ export fn Trace.record(edit self, company: Str, answer: Answer) fails Unwanted {
     if (old self).is_done_with(other) { @is_done_with(other) }
   }
 
+  // Each answer gives the company the role that it should.
+  claim if succeeds { @nodes[@node_of[:company(company)]].role.suits(answer) }
+
+  // No company that's met is given up on without a lookup.
+  claim every node in @nodes[old @nodes.size..] { node.is_new() }
+
   // A register that adds up is followed as it stands, and what it leaves out becomes a gap.
   claim if succeeds and answer is :register(register) and register.tally() is some(tally) {
     @network.owners[@node_of[:company(company)]] is some(split)
@@ -232,17 +239,33 @@ export fn Trace.record(edit self, company: Str, answer: Answer) fails Unwanted {
   @nodes[at].role = role
 }
 
+spec fn Role.suits(self, answer: Answer) -> Bool {
+  match answer {
+    :register(register) => if register.tally() is none {
+      self == :unresolved(:impossible_register)
+    } else {
+      self is :passed_on | :unresolved(:closed_loop)
+    }
+    :ownerless => self == :ultimate
+    :unavailable => self == :unresolved(:unavailable)
+  }
+}
+
+// What a register can add: a person, a company to look up, or its own unlisted shares.
+spec fn Node.is_new(self) -> Bool {
+  if @party is :person(_) { return @role == :ultimate }
+  @role is :unresolved(:not_looked_up | :unlisted_holders)
+}
+
 // Returns how a company is divided, and adds nodes for new holders and for any unlisted shares.
 fn Trace.split_for(edit self, company: Size, issued: Int, tally: Tally) -> Split {
-  proved require company < @nodes.size and issued > 0
+  proved require company < @nodes.size and @nodes[company].party is :company(_) and issued > 0
   proved require tally.unlisted >= 0 and every _, shares in tally.held { shares > 0 }
   proved require tally.held.values().sum() + tally.unlisted == issued
   claim @extends(old self) and @is_as_filed(result, issued, tally)
   claim every stake in result.stakes { stake.owner < @nodes.size }
   claim every at, known in @network.owners { known == ((old @network.owners).get(at) else none) }
-  claim every node in @nodes[old @nodes.size..] {
-    node.role != :ultimate or node.party is :person(_)
-  }
+  claim every node in @nodes[old @nodes.size..] { node.is_new() }
 
   var stakes = List<Stake>()
   for at, entry in tally.held.entry_list() {
