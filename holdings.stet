@@ -6,7 +6,7 @@
 // A panic could close a trace whose lookups have been paid for.
 must not panic
 
-part report, proofs/bounds, proofs/later, proofs/possible
+part report, meaning, proofs/bounds, proofs/later, proofs/possible
 
 import ./chains { Chains }
 import ./flow { Split, Stake, Truth }

@@ -1,0 +1,146 @@
+// The terms that the claims of `report` and `is_settled` use, and two laws about them.
+
+part of holdings
+
+// The truth could be how much of each node this holder owns, for all that the trace has been told.
+// It's counted in any units, in which `truth.of(holder)` is 100%. It leaves open who owns the
+// parent and each gap. A holder who hasn't been found is numbered after the last node.
+spec fn Trace.is_possible(self, truth: Truth, holder: Int) -> Bool {
+  (every owned in truth.owned { owned <= truth.of(holder) })
+    and (every at, node in @nodes { node.role != :ultimate or at == holder or truth.of(at) == 0 })
+    and every company, known in @network.owners {
+      if known is some(split) {
+        truth.through(split.stakes) == split.total * truth.of(company)
+      }
+    }
+}
+
+// **The bounds are about something.** However much of the parent and each gap the holder owns, some
+// possible truth agrees. So `is_possible` rules out no way of filling the gaps.
+pub proof fn every_filling_is_possible(trace: Trace, holder: Int, filling: Truth) {
+  require holder == trace.nodes.size or trace.nodes.get(holder)?.role is some(:ultimate | :parent)
+  require filling.owned.size == trace.nodes.size + 1 and is_fraction_of(filling, holder)
+  require every at, node in trace.nodes {
+    node.role != :ultimate or at == holder or filling.of(at) == 0
+  }
+
+  claim any truth: Truth {
+    truth.of(holder) > 0
+      and trace.is_possible(truth, holder)
+      and every at, known in trace.network.owners {
+        known is not none or is_alike_at(truth, filling, holder, at)
+      }
+  }
+
+  spec truth = solved(trace.network.owners, filling, holder, trace.nodes.size)
+  is_solved(trace.network.owners, filling, holder, trace.nodes.size)
+  prove trace.is_possible(truth, holder)
+}
+
+// The holder owns from none to all of each node.
+spec fn is_fraction_of(truth: Truth, holder: Int) -> Bool {
+  truth.of(holder) > 0 and every owned in truth.owned { 0 <= owned <= truth.of(holder) }
+}
+
+// Both give the holder the same fraction of this node, though their units may differ.
+spec fn is_alike_at(a: Truth, b: Truth, holder: Int, node: Int) -> Bool {
+  a.of(node) * b.of(holder) == b.of(node) * a.of(holder)
+}
+
+// However the gaps are filled, the holder's share of the business is within the bounds.
+spec fn Trace.encloses(self, bounds: Bounds, holder: Int) -> Bool {
+  every truth: Truth {
+    if @is_possible(truth, holder) {
+      bounds.lower * truth.of(holder)
+        <= whole * truth.of(network.business)
+        <= bounds.upper * truth.of(holder)
+    }
+  }
+}
+
+spec fn Trace.ultimate_amount(self, node: Int) -> Int {
+  if 0 <= node < @nodes.size and @nodes[node].role == :ultimate {
+    @network.flow.amounts[node]
+  } else {
+    0
+  }
+}
+
+spec fn Trace.ultimate_total(self) -> Int {
+  range_list(0, @nodes.size).sum(node => @ultimate_amount(node))
+}
+
+spec fn Trace.waiting_amount(self, node: Int) -> Int {
+  if @nodes.get(node)?.role == :unresolved(:not_looked_up) {
+    @network.flow.amounts[node]
+  } else {
+    0
+  }
+}
+
+spec fn Trace.waiting_total(self) -> Int {
+  range_list(0, @nodes.size).sum(node => @waiting_amount(node))
+}
+
+spec fn Trace.parent_amount(self) -> Int {
+  if @parent_node() is some(at) { @network.flow.amounts[at] } else { 0 }
+}
+
+// The bounds that a report gives a node. One that isn't a holder, or not yet, has an unseen
+// holder's.
+spec fn Trace.least(self, node: Int) -> Int {
+  if @nodes.get(node)?.role is some(:ultimate | :parent) { @network.flow.amounts[node] } else { 0 }
+}
+
+spec fn Trace.most(self, node: Int) -> Int { whole - @ultimate_total() + @ultimate_amount(node) }
+
+spec fn Trace.has_bounds(self, node: Int, bounds: Bounds) -> Bool {
+  bounds.lower == @least(node) and bounds.upper == @most(node)
+}
+
+// **Bounds only tighten,** and by no more than the share that was waiting for lookups.
+pub proof fn bounds_only_tighten(earlier: Trace, later: Trace, node: Int) {
+  require later.comes_after(earlier)
+  claim 0 <= later.least(node) - earlier.least(node) <= earlier.waiting_total()
+  claim 0 <= earlier.most(node) - later.most(node) <= earlier.waiting_total()
+
+  gains_were_waiting(earlier, later, node, later.nodes.size)
+}
+
+// The question is about the parent, or else about every node and those that haven't been met.
+spec fn Trace.asks_about(self, node: Int) -> Bool {
+  @question.parent is none or @parent_node() == node
+}
+
+spec fn Trace.is_over_threshold(self, share: Int) -> Bool {
+  share * @question.threshold.denominator > @question.threshold.numerator * whole
+}
+
+spec fn Trace.verdict_on(self, node: Int) -> Verdict {
+  if @is_over_threshold(@least(node)) { return :above }
+  if @is_over_threshold(@most(node)) { :undecided } else { :at_or_below }
+}
+
+// The node would get a verdict if all that's waiting went to it, or else if all went to others.
+spec fn Trace.hangs_on_lookups(self, node: Int) -> Bool {
+  @verdict_on(node) == :undecided
+    and (@is_over_threshold(@least(node) + @waiting_total())
+      or not @is_over_threshold(@most(node) - @waiting_total()))
+}
+
+spec fn Trace.is_right(self, finding: Finding, role: Role) -> Bool {
+  finding.verdict == @question.threshold.verdict(finding.bounds) and any at, node in @nodes {
+    node.party == finding.holder
+      and node.role == role
+      and finding.verdict == @verdict_on(at)
+      and @has_bounds(at, finding.bounds)
+      and @encloses(finding.bounds, at)
+  }
+}
+
+spec fn Trace.is_gap_at(self, gap: Gap, at: Int) -> Bool {
+  node = @nodes.get(at) else return false
+  node.party.id() == gap.company
+    and node.role == :unresolved(gap.reason)
+    and @network.flow.amounts[at] == gap.share > 0
+}
