@@ -13,6 +13,8 @@ SPEC.md doesn't settle these, so each has the answer that can't mislead an audit
 4. No company is fetched twice.
 5. Shares whose holders are missing stay unresolved. They are never shared out among the known holders.
 6. The next lookup is the company where the most remains unexplained.
+7. Bounds never widen, and once a question is settled, no lookup changes its verdicts.
+8. No answer, however wrong, can close a trace and lose the lookups that were paid for.
 
 ## Other rules
 - Ownership is a share of the capital, multiplied along each chain. Votes and control aren't considered.

@@ -62,21 +62,27 @@ fn main() -> Result<(), Box<dyn std::error::Error>> {
 
 ## What's proved
 For any registers, recorded in any order:
-- A report's attributed, unresolved and rounding shares add up to exactly the whole.
-- Each holder's true share is within its bounds, loops included, whoever turns out to hold the shares that are missing or not yet looked up. That covers the parent, and ultimate holders who haven't been found. It takes the registers that add up to be correct.
+- A report's attributed, unresolved and rounding shares add up to exactly the whole. The attributed share is the sum of the listed lower bounds, and the unresolved share is the sum of the listed gaps.
+- A report has a parent just if the question named one, and it's that company. It lists each ultimate holder that has been met, once, and each gap that holds a share.
+- Each holder's true share is within its bounds, loops included, whoever turns out to hold the shares that are missing or not yet looked up. That covers the parent, and ultimate holders who haven't been found. A true share is one that solves the ownership equations of the registers that add up, which are taken to be correct. Those equations have a solution however the gaps are filled.
+- Bounds never widen. A holder who has just been found is within the earlier bounds for unseen holders.
 - A holder is declared above the threshold, or at or below it, exactly when both bounds agree.
+- Once `is_settled` is true, no answers change the parent's verdict, or any holder's if no parent was named. It's false just when one of those is undecided, and moving one of its bounds by the whole waiting share would decide it.
 - Once a company's answer is recorded, that trace never asks for the company again, and refuses a second answer.
-- Shares that a register leaves out become a gap, which never turns into a holder.
-- Of the companies that are waiting for a lookup, the next is one that holds the largest share so far.
+- Shares that a register leaves out become a gap, which never shrinks or turns into a holder.
+- Each new company in a register that adds up waits for a lookup. Of those that are waiting, the next is one that holds the largest share so far.
+- No call panics, so no index or overflow can close a trace, and `record` and `report` always come to an end. That leaves out running out of memory.
 
 ## What's only tested
-- That the bounds are tight and never widen, and that each waiting company has all the share that leads to it. Every step of 4,000 generated groups is compared with exact arithmetic.
-- That a report lists every holder and gap, in order, that they add up to its totals, and the reasons for the gaps.
-- The chains, which are compared with a search of every chain.
-- That no verdict changes after `is_settled`.
+Every step of 4,000 generated groups is compared with exact arithmetic, both in the order of `next_lookup` and in a shuffled one. Their registers include some that can't be true, and some with lines of no shares.
+- That the bounds are tight: little is lost to rounding with ordinary stakes, a loop that has a way out isn't called closed, and each holder and waiting company has all the share that leads to it.
+- That a real group's ownership, worked out separately, is one of the solutions that the proof covers. This uses 300 groups with small stakes.
+- That when `is_settled` is false, some real answers do change a verdict.
+- That a report's holders and gaps come largest first, and that unlisted shares are reported under the right company.
+- The chains, which are compared with a search of every chain, and followed through the registers.
 - The Rust caller in hosts/rust.
 
-Indexes and overflow are checked at run time. If a bug tripped a check, the call would return an error, and could close the trace.
+The proofs stop at the library's edge. What Rust passes in, such as a threshold from 0 to 1, is checked at run time, and the call returns an error if it's wrong.
 
 ## Speed
-Loops are summed at once and not lap by lap, so one that hardly leaks costs no more than any other. On one core, 10,000 lookups in a tree or a ring take under half a second in all, and 100,000 in a tree take 70 s. The slow case is a group that's all one tangle of loops: 300 companies take 0.1 s, 1,500 take 12 s, and 2,400 take a minute and 130 MB. hosts/rust/tests/large.rs has these cases.
+Loops are summed at once and not lap by lap, so one that hardly leaks costs no more than any other. On one core, 10,000 lookups in a tree or a ring take under half a second in all, and 100,000 in a tree take 60 to 90 s. The slow case is a group that's all one tangle of loops: 300 companies take 0.05 s, 1,500 take 6 s, and 2,400 take 30 s and 85 MB. hosts/rust/tests/large.rs has these cases.
