@@ -75,7 +75,7 @@ For any registers, recorded in any order:
 
 ## What's only tested
 Every step of 4,000 generated groups is compared with exact arithmetic, both in the order of `next_lookup` and in a shuffled one. Their registers include some that can't be true, and some with lines of no shares.
-- That the bounds are tight: little is lost to rounding with ordinary stakes, a loop that has a way out isn't called closed, and each holder and waiting company has all the share that leads to it.
+- That the bounds are tight: each holder and waiting company has all the share that leads to it, apart from rounding, and with ordinary stakes little is lost to that.
 - That a real group's ownership, worked out separately, is one of the solutions that the proof covers. This uses 300 groups with small stakes.
 - That when `is_settled` is false, some real answers do change a verdict.
 - That a report's holders and gaps come largest first, and that unlisted shares are reported under the right company.

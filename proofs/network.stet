@@ -37,14 +37,16 @@ proof fn new_order_goes_one_way(
     every to in below { not sends(after, from, to) }
   }
 
+  // Each part keeps its old order.
   both_parts_go_one_way(after, order, leads_back)
+
+  // The nodes that don't lead back never send to the company.
   join_one_way(after, [company], order.filter(node => not leads_back[node]))
+
+  // Nothing onward sends back down, so the two parts can be joined.
   prove every from in onward {
     every to in below { not sends(after, from, to) }
   }
-
-  // Nothing onward sends back down, so the two parts can be joined.
-  join_one_way(after, below, onward)
 }
 
 proof fn join_one_way(routes: [Split?], first: [Size], second: [Size]) {
