@@ -39,3 +39,34 @@ fn three_equal_gaps_make_the_unresolved_share() {
     let printed = print_shop("thirds.txt", "register Shop 3\ncompany A 1\ncompany B 1");
     assert_eq!(printed.gaps.iter().sum::<i64>(), printed.totals[1]);
 }
+
+#[test]
+fn any_shares_add_up_as_printed_and_each_is_right_to_the_last_digit() {
+    let mut seed: u64 = 1;
+    let mut below = |limit: i64| {
+        seed = seed.wrapping_mul(6_364_136_223_846_793_005).wrapping_add(1);
+        (seed >> 33) as i64 % limit
+    };
+
+    // Shares of the first three often fall just halfway between two printed values.
+    for issued in [128, 3_200, 2_000_000, 21, 999, 7_654_321].repeat(50) {
+        let mut gaps: Vec<i64> = (0..1 + below(9)).map(|_| 1 + below(issued / 10)).collect();
+        gaps.sort_by_key(|shares| -shares);
+        let unresolved: i64 = gaps.iter().sum();
+        let mut registry = format!("register Shop {issued}\nperson Ann {}\n", issued - unresolved);
+        for (id, shares) in gaps.iter().enumerate() {
+            registry += &format!("company {id} {shares}\n");
+        }
+
+        let printed = print_shop("drawn.txt", &registry);
+        assert_eq!(printed.totals.iter().sum::<i64>(), ALL, "{registry}");
+        assert_eq!(printed.gaps.iter().sum::<i64>(), printed.totals[1], "{registry}");
+        assert_eq!(printed.gaps.len(), gaps.len());
+        assert!(printed.gaps.windows(2).all(|pair| pair[0] >= pair[1]), "{registry}");
+
+        let exact = [issued - unresolved, unresolved, 0].into_iter().chain(gaps);
+        for (shown, shares) in printed.totals.iter().chain(&printed.gaps).zip(exact) {
+            assert!((shown * issued - shares * ALL).abs() < issued, "{registry}");
+        }
+    }
+}
