@@ -26,3 +26,4 @@ SPEC.md doesn't settle these, so each has the answer that can't mislead an audit
 - A business can't be named as its own parent.
 - A trace answers one question, and isn't saved. To ask another without paying again, the caller keeps the registry's answers, and gives them to a new trace as it asks for them.
 - A holder's first chain is always its largest. Without loops the others are the next largest, but inside a loop one of those may be missed. Chains don't affect the bounds.
+- The case tool prints percentages to four places. It rounds bounds outward, and rounds the totals and the gaps so that they add up as printed. So two equal gaps may differ in their last digit.

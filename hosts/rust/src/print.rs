@@ -14,13 +14,16 @@ pub fn print_report(report: &Report) {
     report.holders.iter().for_each(print_finding);
     println!("  anyone else: {}", range(report.unseen_bounds, report.unseen_verdict));
 
+    let totals = apportion(WHOLE / STEP, &[report.attributed, report.unresolved, report.rounding]);
+    let (attributed, unresolved, rounding) = (totals[0], totals[1], totals[2]);
     println!(
         "Attributed {}, unresolved {}, rounding {}",
-        nearest(report.attributed),
-        nearest(report.unresolved),
-        nearest(report.rounding)
+        percent(attributed),
+        percent(unresolved),
+        percent(rounding)
     );
-    for gap in &report.gaps {
+    let shares: Vec<i64> = report.gaps.iter().map(|gap| gap.share).collect();
+    for (gap, steps) in report.gaps.iter().zip(apportion(unresolved, &shares)) {
         let why = match gap.reason {
             Reason::NotLookedUp => "not looked up",
             Reason::Unavailable => "not in the registry",
@@ -28,7 +31,7 @@ pub fn print_report(report: &Report) {
             Reason::ImpossibleRegister => "its register doesn't add up",
             Reason::ClosedLoop => "in a loop with no outside owner",
         };
-        println!("  {} at {}: {why}", nearest(gap.share), gap.company);
+        println!("  {} at {}: {why}", percent(steps), gap.company);
     }
 }
 
@@ -50,6 +53,19 @@ fn range(bounds: Bounds, verdict: Verdict) -> String {
     };
     let (lower, upper) = (bounds.lower / STEP, (bounds.upper + STEP - 1) / STEP);
     format!("{} to {}, {verdict}", percent(lower), percent(upper))
+}
+
+/// Rounds each share up or down to a number of steps, so that they come to `total`, which is their
+/// sum rounded one way or the other. Those with the largest remainders go up.
+fn apportion(total: i64, shares: &[i64]) -> Vec<i64> {
+    let mut steps: Vec<i64> = shares.iter().map(|share| share / STEP).collect();
+    let short = total - steps.iter().sum::<i64>();
+    let mut order: Vec<usize> = (0..shares.len()).collect();
+    order.sort_by_key(|&at| -(shares[at] % STEP));
+    for &at in &order[..short as usize] {
+        steps[at] += 1;
+    }
+    steps
 }
 
 fn nearest(share: i64) -> String {
