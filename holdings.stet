@@ -54,9 +54,10 @@ pub type Trace {
   claim @node_of.get(:company(@question.business)) == network.business
   claim (@parent_node() is none) == (@question.parent is none)
   claim every at, node in @nodes { (node.role == :parent) == (@parent_node() == at) }
-  // A party has only one node, and only a company can wait for a lookup.
+  // A party has only one node, which is never a register's unlisted shares, and only a company can
+  // wait for a lookup.
   claim every at, node in @nodes {
-    node.role == :unresolved(:unlisted_holders) or @node_of.get(node.party) == at
+    (node.role == :unresolved(:unlisted_holders)) == (@node_of.get(node.party) != at)
   }
   claim every node in @nodes {
     node.role != :unresolved(:not_looked_up) or node.party is :company(_)
