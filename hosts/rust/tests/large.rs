@@ -72,3 +72,19 @@ fn a_group_that_is_all_one_tangle_of_loops() {
         owners.iter().map(|owner| company(owner % size, 6)).chain([person(at, 1)]).collect()
     });
 }
+
+#[test]
+fn a_listed_company_that_owns_part_of_each_of_its_corporate_holders() {
+    let (affiliates, people) = (300, scaled(100_000));
+    let started = Instant::now();
+    trace_all("listed", 1 + affiliates, |at| match at {
+        0 => (1..=affiliates)
+            .map(|each| company(each, 2_000))
+            .chain((0..people).map(|each| person(each, 7)))
+            .collect(),
+        _ => vec![company(0, 30), person(at, 70)],
+    });
+
+    // This is ample, unless each loop goes through all of the people.
+    assert!(started.elapsed().as_secs() < scaled(10) as u64);
+}
