@@ -1,5 +1,6 @@
+import random
 import ./helpers { owned_by, percent, register_of, shop_trace }
-import ./registry { Party }
+import ./registry { Party, Register }
 import ./shares { whole }
 
 test "the business is looked up first, until it's answered" {
@@ -89,5 +90,39 @@ test "any numbers, recorded in any order, leave the whole accounted for" (filing
     found =
       report.holders.sum(finding => finding.bounds.lower) + (report.parent?.bounds.lower else 0)
     expect found + report.gaps.sum(gap => gap.share) + report.rounding == whole
+  }
+}
+
+// Each company is held by some of the others, and by hundreds of people with a few shares each.
+fn wide_registers(seed: u64, company_count: Int) -> List<Register> {
+  var rng = random.new(seed), registers = List<Register>()
+  for _ in 0..company_count {
+    var holdings = List<(Party, Int)>()
+    for _ in 0..=rng.below(4) {
+      holdings.push((:company("{rng.below(company_count)}"), 1 + rng.below(1000)))
+    }
+
+    first = rng.below(1000)
+    for id in first..first + 400 + rng.below(200) {
+      holdings.push((:person("{id}"), 1 + rng.below(3)))
+    }
+
+    registers.push(register_of(holdings.sum(line => line.1) + rng.below(2), holdings))
+  }
+
+  registers
+}
+
+// Each lookup takes time in proportion to the routes, which are also most of a trace's memory.
+test "loops don't multiply the work that a register's small holders make" (seed: u64) {
+  company_count = 8
+  registers = wide_registers(seed, company_count)
+  var trace = Trace.new(Question { ..shop_trace().question, business: "0" }), lines = 0
+  while trace.next_lookup() is some(lookup) {
+    register = registers[lookup.company.to_int() else panic("an id is a number")]
+    trace.record(lookup.company, :register(register))
+    lines += register.holdings.size
+    stakes = trace.network.routes.sum(route => route?.stakes.size else 0)
+    expect stakes <= lines + 3 * company_count * company_count
   }
 }

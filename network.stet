@@ -16,7 +16,7 @@ pub type Network {
   // Each node's direct owners, if they're known.
   pub readonly owners: List<Split?>,
   // Where each node sends what reaches it. A node with no route keeps it.
-  routes: List<Split?>,
+  pub readonly routes: List<Split?>,
   // The nodes that have routes, each before those that it sends to.
   order: List<Size>,
   pub readonly flow: Flow,
