@@ -74,9 +74,9 @@ For any registers, recorded in any order:
 - No call panics, so no index or overflow can close a trace, and `record` and `report` always come to an end. That leaves out running out of memory.
 
 ## What's only tested
-Every step of 4,000 generated groups is compared with exact arithmetic, both in the order of `next_lookup` and in a shuffled one. Their registers include some that can't be true, and some with lines of no shares.
+Every step of 5,000 generated groups is compared with exact arithmetic, both in the order of `next_lookup` and in a shuffled one. Their registers include some that can't be true, and some with lines of no shares.
 - That the bounds are tight: each holder and waiting company has all the share that leads to it, apart from rounding, and with ordinary stakes little is lost to that.
-- That a real group's ownership, worked out separately, is one of the solutions that the proof covers. This uses 300 groups with small stakes.
+- That a real group's ownership, worked out separately, is one of the solutions that the proof covers. This uses 600 groups with small stakes.
 - That when `is_settled` is false, some real answers do change a verdict.
 - That a report's holders and gaps come largest first, and that unlisted shares are reported under the right company.
 - The chains, which are compared with a search of every chain, and followed through the registers.
@@ -85,4 +85,4 @@ Every step of 4,000 generated groups is compared with exact arithmetic, both in 
 The proofs stop at the library's edge. What Rust passes in, such as a threshold from 0 to 1, is checked at run time, and the call returns an error if it's wrong.
 
 ## Speed
-Loops are summed at once and not lap by lap, so one that hardly leaks costs no more than any other. On one core, 10,000 lookups in a tree or a ring take under half a second in all, and 100,000 in a tree take 60 to 90 s. The slow case is a group that's all one tangle of loops: 300 companies take 0.05 s, 1,500 take 6 s, and 2,400 take 30 s and 85 MB. hosts/rust/tests/large.rs has these cases.
+Loops are summed at once and not lap by lap, so one that hardly leaks costs no more than any other. On one core, 10,000 lookups in a tree or a ring take under half a second in all, and 100,000 in a tree take 60 to 90 s. A company with 100,000 people in its register and 300 cross-holdings takes under half a second. The slow case is a group that's all one tangle of loops: 300 companies take 0.05 s, 1,500 take 6 s, and 2,400 take 30 s and 85 MB. hosts/rust/tests/large.rs has these cases. Every company that holds shares in a tangle adds to its cost, even before it's looked up, but people with 1% or less add little.

@@ -13,6 +13,8 @@ pub data Stake { owner: Size, weight: Weight }
 pub data Split { stakes: List<Stake>, total: Weight }
   where stakes.sum(stake => stake.weight) <= total
 
+pub spec fn Split.is_complete(self) -> Bool { @stakes.sum(stake => stake.weight) == @total }
+
 pub spec fn Split.sends_to(self, node: Int) -> Bool {
   any stake in @stakes { stake.owner == node }
 }

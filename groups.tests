@@ -57,6 +57,21 @@ pub fn random_group(seed: u64, most_shares: Int) -> Group {
   Group { companies, parent, threshold, favorites }
 }
 
+// Gives two people under 1% each of the first `count` companies, so that they may be pooled.
+pub fn Group.with_small_holders(self, count: Int) -> Group {
+  var group = copy self
+  for edit company in group.companies[..count] {
+    if company.lines.is_empty() { continue }
+
+    for edit line in company.lines { line.shares *= 200 }
+    for shares in 1..=2 {
+      company.lines.push(Line { holder: party_count - shares, shares, is_listed: true })
+    }
+  }
+
+  group
+}
+
 pub fn party(number: Int) -> Party {
   if number < company_count { :company("{number}") } else { :person("{number}") }
 }

@@ -36,9 +36,10 @@ pub type Reason =
   | closed_loop
 
 // What becomes of the shares that reach a node.
-type Role = ultimate | parent | passed_on | unresolved(Reason)
+type Role = ultimate | parent | passed_on | pool | unresolved(Reason)
 
-// A party, or the holders that a company's register leaves out, under that company's name.
+// A party. Or, under a company's name, the holders that its register leaves out, or the pool of
+// its small holders.
 data Node { party: Party, role: Role }
 
 // One question, and all that the registry has said about it so far.
@@ -54,18 +55,19 @@ pub type Trace {
   claim @node_of.get(:company(@question.business)) == network.business
   claim (@parent_node() is none) == (@question.parent is none)
   claim every at, node in @nodes { (node.role == :parent) == (@parent_node() == at) }
-  // A party has only one node, which is never a register's unlisted shares, and only a company can
-  // wait for a lookup.
+  // A party has only one node, which is never a register's unlisted shares or its pool, and only a
+  // company can wait for a lookup.
   claim every at, node in @nodes {
-    (node.role == :unresolved(:unlisted_holders)) == (@node_of.get(node.party) != at)
+    (node.role is :unresolved(:unlisted_holders) | :pool) == (@node_of.get(node.party) != at)
   }
   claim every node in @nodes {
     node.role != :unresolved(:not_looked_up) or node.party is :company(_)
   }
-  // A share only goes on from a company whose register was followed, and then all of it does.
-  claim every at, node in @nodes { (node.role == :passed_on) == @network.passes_on(at) }
+  // A share only goes on from a pool or a register that was followed, and then all of it does.
+  claim every at, node in @nodes { (node.role is :passed_on | :pool) == @network.passes_on(at) }
   claim every at, node in @nodes {
-    (@network.owners[at] is not none) == (node.role is :passed_on | :unresolved(:closed_loop))
+    (@network.owners[at] is not none)
+      == (node.role is :passed_on | :pool | :unresolved(:closed_loop))
   }
 
 spec fn Trace.parent_node(self) -> Size? { @node_of.get(:company(try @question.parent)) }
@@ -196,8 +198,10 @@ export fn Trace.record(edit self, company: Str, answer: Answer) fails Unwanted {
   }
 
   // The bounds rest on what's on file, so nothing else gets there, and the question stays the same.
+  // A new pool is in no register, so its equation only says what's owned of the pool itself.
   claim every at, known in @network.owners {
     known == ((old @network.owners).get(at) else none)
+      or (at >= old @nodes.size and @nodes[at].role == :pool)
       or (@node_of.get(:company(company)) == at
         and answer is :register(register)
         and register.tally() is not none)
@@ -226,7 +230,8 @@ export fn Trace.record(edit self, company: Str, answer: Answer) fails Unwanted {
 
   role: Role = match answer {
     :register(register) => if register.tally() is some(tally) {
-      match @network.connect(at, @split_for(at, register.issued, tally)) {
+      split = @split_for(at, register.issued, tally)
+      match @network.connect(at, split, @pool_small_holders(at, split)) {
         :passed_on => :passed_on
         :closed_loop => :unresolved(:closed_loop)
       }
@@ -252,10 +257,10 @@ spec fn Role.suits(self, answer: Answer) -> Bool {
   }
 }
 
-// What a register can add: a person, a company to look up, or its own unlisted shares.
+// What a register can add: a person, a company to look up, or its own unlisted shares or pool.
 spec fn Node.is_new(self) -> Bool {
   if @party is :person(_) { return @role == :ultimate }
-  @role is :unresolved(:not_looked_up | :unlisted_holders)
+  @role is :unresolved(:not_looked_up | :unlisted_holders) | :pool
 }
 
 // Returns how a company is divided, and adds nodes for new holders and for any unlisted shares.
@@ -263,7 +268,7 @@ fn Trace.split_for(edit self, company: Size, issued: Int, tally: Tally) -> Split
   proved require company < @nodes.size and @nodes[company].party is :company(_) and issued > 0
   proved require tally.unlisted >= 0 and every _, shares in tally.held { shares > 0 }
   proved require tally.held.values().sum() + tally.unlisted == issued
-  claim @extends(old self) and @is_as_filed(result, issued, tally)
+  claim @extends(old self) and @is_as_filed(result, issued, tally) and result.is_complete()
   claim every stake in result.stakes { stake.owner < @nodes.size }
   claim every at, known in @network.owners { known == ((old @network.owners).get(at) else none) }
   claim every node in @nodes[old @nodes.size..] { node.is_new() }
@@ -298,6 +303,43 @@ spec fn Trace.is_as_filed(self, split: Split, issued: Int, tally: Tally) -> Bool
         and rest.weight == tally.unlisted
         and @nodes.get(rest.owner)?.role == :unresolved(:unlisted_holders)
     }
+}
+
+// Returns the split with a new pool in place of the people who hold 1% or less. The others stay out
+// of it, since a share that goes through a pool is rounded twice.
+fn Trace.pool_small_holders(edit self, company: Size, split: Split) -> Split {
+  proved require company < @nodes.size and @nodes[company].party is :company(_)
+  proved require @node_of.get(@nodes[company].party) == company
+  proved require every stake in split.stakes { stake.owner < @nodes.size }
+  claim @extends(old self) and @network.stands_for(result, split)
+  claim (old @network.owners).is_prefix_of(@network.owners)
+  claim every node in @nodes[old @nodes.size..] { node.role == :pool and node.is_new() }
+
+  var members = List<Stake>(), stakes = List<Stake>()
+  for at, stake in split.stakes {
+    invariant members.sum(each => each.weight) + stakes.sum(each => each.weight)
+      == split.stakes[..at].sum(each => each.weight)
+    invariant every truth: Truth {
+      truth.through(members) + truth.through(stakes) == truth.through(split.stakes[..at])
+    }
+
+    if @nodes[stake.owner].party is :person(_) and stake.weight <= split.total / 100 {
+      members.push(stake)
+    } else {
+      stakes.push(stake)
+    }
+  }
+
+  if members.size < 2 { return split }
+
+  weight = members.sum(stake => stake.weight)
+  @nodes.push(Node { party: @nodes[company].party, role: :pool })
+
+  // allow(slow-guard): it only looks at each stake once, as the loop above does.
+  stakes.push(Stake { owner: @network.add_pool(Split { stakes: members, total: weight }), weight })
+
+  // allow(slow-guard): so does this.
+  Split { stakes, total: split.total }
 }
 
 // Returns a party's node, and adds one with this role if the party is new.

@@ -155,6 +155,11 @@ test "with ordinary stakes, the bounds hold and little is lost to rounding" {
   expect group.trace_checked(each(Order.all)).rounding < whole / 1_000_000_000
 }
 
+test "that holds when small holders are pooled" {
+  group = random_group(u64(each(0..1000)), most_shares: 20).with_small_holders(company_count)
+  expect group.trace_checked(each(Order.all)).rounding < whole / 1_000_000_000
+}
+
 test "the bounds hold when stakes differ by 18 orders of magnitude" {
   group = random_group(u64(each(0..2000)), most_shares: whole)
   _ = group.trace_checked(each(Order.all))

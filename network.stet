@@ -3,6 +3,9 @@
 // Pushing shares round a loop until they drain away can take billions of laps, or never end. So
 // when a company closes a loop, one trial lap measures where its shares leave the loop, and those
 // exits become its route. That adds up every lap at once, and keeps the routes free of loops.
+//
+// A route lists every exit, so each loop through a company would copy its whole register. A pool
+// is a node that stands for many owners who can't be in a loop, and makes them a single exit.
 
 part proofs/network
 
@@ -30,14 +33,25 @@ pub type Network {
   claim every node in @order { node < @routes.size and @routes[node] is not none }
   claim goes_one_way(@routes, @order)
   claim stays_within(@owners) and stays_within(@routes)
-  // Whatever the truth is, if it fits the known owners, the flow credits nobody with more.
+  claim every known in @owners {
+    if known is some(split) { split.is_complete() }
+  }
+
+  // Whatever the truth is, if it solves the known owners' equations, the flow credits nobody with
+  // more.
   claim every truth: Truth {
-    if fits(truth, @owners) {
+    if solves(truth, @owners) {
       fits(truth, @routes) and truth.share_of(@flow.amounts) <= whole * truth.of(business)
     }
   }
 
-pub spec fn fits(truth: Truth, splits: [Split?]) -> Bool {
+pub spec fn solves(truth: Truth, splits: [Split?]) -> Bool {
+  every node, known in splits {
+    if known is some(split) { truth.through(split.stakes) == split.total * truth.of(node) }
+  }
+}
+
+spec fn fits(truth: Truth, splits: [Split?]) -> Bool {
   every node, known in splits {
     if known is some(split) { truth.allows(node, split) }
   }
@@ -70,6 +84,15 @@ pub spec fn Network.passes_on(self, node: Int) -> Bool {
   0 <= node < @routes.size and @routes[node] is not none
 }
 
+// Everybody owns as much through the one split as through the other.
+pub spec fn Network.stands_for(self, pooled: Split, owners: Split) -> Bool {
+  pooled.total == owners.total
+    and (every stake in pooled.stakes { stake.owner < @owners.size })
+    and every truth: Truth {
+      if solves(truth, @owners) { truth.through(pooled.stakes) == truth.through(owners.stakes) }
+    }
+}
+
 pub fn Network.new() -> Network {
   claim result.owners == [none]
     and result.flow.amounts == [whole]
@@ -89,13 +112,33 @@ pub fn Network.add_node(edit self) -> Size {
   @routes.size - 1
 }
 
+// Adds a node that passes what reaches it to these members, and returns it.
+pub fn Network.add_pool(edit self, members: Split) -> Size {
+  proved require members.is_complete()
+    and every stake in members.stakes { stake.owner < @owners.size }
+  claim result == old @owners.size and @owners == old @owners + [members]
+  claim @flow.amounts == old @flow.amounts + [0] and @flow.rounding == old @flow.rounding
+  claim every node: Int {
+    @passes_on(node) == (node == result or (old self).passes_on(node))
+  }
+
+  pool = @add_node()
+  @owners[pool] = members
+  @routes[pool] = members
+  @order.insert(0, pool)
+  pool
+}
+
 // In a closed loop, companies own all of each other, so the shares have nowhere to go.
 pub type Outcome = passed_on | closed_loop
 
-// Records a company's owners, and pushes what has reached it as far up as it can go.
-pub fn Network.connect(edit self, company: Size, owners: Split) -> Outcome {
+// Records a company's owners, and pushes what has reached it as far up as it can go. It goes by
+// `pooled`, which is the same split, though a pool may stand for some of the owners.
+pub fn Network.connect(edit self, company: Size, owners: Split, pooled: Split) -> Outcome {
   require @owners[company] is none
-  proved require every stake in owners.stakes { stake.owner < @owners.size }
+  proved require owners.is_complete()
+    and every stake in owners.stakes { stake.owner < @owners.size }
+  proved require @stands_for(pooled, owners)
   claim @owners == (old @owners).with_item_at(company, owners)
   claim every node in 0..@owners.size {
     @passes_on(node)
@@ -112,7 +155,7 @@ pub fn Network.connect(edit self, company: Size, owners: Split) -> Outcome {
   leads_back = @leading_back(company)
   proof both_parts_go_one_way(@routes, @order, leads_back)
   below = @order.filter(node => leads_back[node])
-  route = @route_around_loops(company, owners, leads_back, below) else return :closed_loop
+  route = @route_around_loops(company, pooled, leads_back, below) else return :closed_loop
   proof new_order_goes_one_way(@routes, @order, company, route, leads_back)
   @routes[company] = route
   onward = [company] + @order.filter(node => not leads_back[node])

@@ -116,7 +116,7 @@ export fn Trace.report(self, max_chains: Size = 3) -> Report {
       :unresolved(reason) => if share > 0 {
         gaps.push(Gap { company: node.party.id(), reason, share })
       }
-      :passed_on => {}
+      :passed_on | :pool => {}
     }
   }
 
@@ -231,7 +231,7 @@ fn Trace.totals(self) -> Totals {
       :parent => totals.parent += share
       :unresolved(:not_looked_up) => totals.waiting += share
       :unresolved(_) => totals.stuck += share
-      :passed_on => {}
+      :passed_on | :pool => {}
     }
   }
 

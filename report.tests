@@ -125,7 +125,13 @@ test "with no parent, it goes on while an unseen holder could be above the thres
 }
 
 // How much of a node the holder really owns, as a top and a bottom.
-fn real_share(group: Group, node: Node, holder: Int) -> (Int, Int) {
+fn real_share(group: Group, trace: Trace, at: Int, holder: Int) -> (Int, Int) {
+  node = trace.nodes[at]
+  if node.role == :pool and trace.network.owners[at] is some(pool) {
+    own = pool.stakes.first_where(stake => trace.nodes[stake.owner].party == groups.party(holder))
+    return (own?.weight else 0, pool.total)
+  }
+
   number = number_of(node.party.id())
   if node.role != :unresolved(:unlisted_holders) {
     return group.exact_share_of(number, holder, (_, _) => true).reduced()
@@ -135,7 +141,7 @@ fn real_share(group: Group, node: Node, holder: Int) -> (Int, Int) {
   parts = unlisted.map(line => group.exact_share_of(line.holder, holder, (_, _) => true).reduced())
   bottom = common_bottom(parts)
   var top = 0
-  for at, part in parts { top += unlisted[at].shares * part.0 * (bottom / part.1) }
+  for line, part in parts { top += unlisted[line].shares * part.0 * (bottom / part.1) }
   (top, bottom * unlisted.sum(line => line.shares))
 }
 
@@ -153,7 +159,7 @@ fn expect_possible(trace: Trace, owned: List<Int>, holder: Int) {
 }
 
 test "a real group's ownership is one of the truths that the bounds are proved for" {
-  group = random_group(u64(each(0..300)), most_shares: 5)
+  group = random_group(u64(each(0..300)), most_shares: 5).with_small_holders(each(0, 1))
   for step in group.steps(each(Order.all)) {
     for holder in 0..party_count {
       is_ultimate = group.companies.get(holder)?.lines.is_empty() else true
@@ -165,7 +171,7 @@ test "a real group's ownership is one of the truths that the bounds are proved f
       )
 
       // A holder who hasn't been found comes after the last node, and owns all of itself.
-      var shares = nodes.map(node => real_share(group, node, holder))
+      var shares = List.filled_by(nodes.size, at => real_share(group, step.trace, at, holder))
       if found is none { shares.push((1, 1)) }
       all = common_bottom(shares)
       expect_possible(

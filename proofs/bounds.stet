@@ -27,7 +27,7 @@ proof fn lower_bound_holds(trace: Trace, truth: Truth, holder: Int) {
     <= whole * truth.of(network.business)
 
   // So the network's claim applies to the holder.
-  prove network.fits(truth, trace.network.owners)
+  prove network.solves(truth, trace.network.owners)
 
   share_covers_one(truth, trace.network.flow.amounts, holder)
 }
@@ -53,33 +53,35 @@ proof fn upper_bound_holds(trace: Trace, truth: Truth, holder: Int) {
 
   others = everybody_else(truth, holder, trace.nodes.size)
   prove every company, known in trace.network.owners {
-    if known is some(split) { others.allows(company, split) }
+    if known is some(split) {
+      others.through(split.stakes) == split.total * others.of(company)
+    }
   } by {
     if known is some(split) {
-      the_rest_is_allowed(truth, others, truth.of(holder), company, split)
+      the_rest_solves(truth, others, truth.of(holder), company, split)
     }
   }
 
   // So the network's claim applies to the others too.
-  prove network.fits(others, trace.network.owners)
+  prove network.solves(others, trace.network.owners)
   others_have_theirs(trace, others, holder, truth.of(holder), trace.nodes.size)
 }
 
-proof fn the_rest_is_allowed(truth: Truth, others: Truth, all: Int, company: Int, split: Split) {
-  require every stake in split.stakes { truth.of(stake.owner) + others.of(stake.owner) <= all }
-  require truth.of(company) + others.of(company) == all
+proof fn the_rest_solves(truth: Truth, others: Truth, all: Int, company: Int, split: Split) {
+  require every stake in split.stakes { truth.of(stake.owner) + others.of(stake.owner) == all }
+  require split.is_complete(), truth.of(company) + others.of(company) == all
   require truth.through(split.stakes) == split.total * truth.of(company)
-  claim others.allows(company, split)
+  claim others.through(split.stakes) == split.total * others.of(company)
 
-  together_at_most_all(truth, others, all, split.stakes)
+  together_own_all(truth, others, all, split.stakes)
 }
 
-proof fn together_at_most_all(truth: Truth, others: Truth, all: Int, stakes: [Stake]) {
-  require every stake in stakes { truth.of(stake.owner) + others.of(stake.owner) <= all }
-  claim truth.through(stakes) + others.through(stakes) <= stakes.sum(stake => stake.weight) * all
+proof fn together_own_all(truth: Truth, others: Truth, all: Int, stakes: [Stake]) {
+  require every stake in stakes { truth.of(stake.owner) + others.of(stake.owner) == all }
+  claim truth.through(stakes) + others.through(stakes) == stakes.sum(stake => stake.weight) * all
 
   if stakes.last() is some(last) {
-    together_at_most_all(truth, others, all, stakes[..stakes.size - 1])
+    together_own_all(truth, others, all, stakes[..stakes.size - 1])
   }
 }
 

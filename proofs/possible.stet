@@ -124,7 +124,14 @@ proof fn at_most_all(truth: Truth, holder: Int, split: Split) {
   require is_fraction_of(truth, holder)
   claim 0 <= truth.through(split.stakes) <= split.total * truth.of(holder)
 
-  together_at_most_all(truth, Truth { owned: [] }, truth.of(holder), split.stakes)
+  through_at_most(truth, truth.of(holder), split.stakes)
+}
+
+proof fn through_at_most(truth: Truth, all: Int, stakes: [Stake]) {
+  require every stake in stakes { truth.of(stake.owner) <= all }
+  claim truth.through(stakes) <= stakes.sum(stake => stake.weight) * all
+
+  if not stakes.is_empty() { through_at_most(truth, all, stakes[..stakes.size - 1]) }
 }
 
 proof fn blend_of(a: Truth, a_parts: Int, b: Truth, b_parts: Int, node: Int) {
