@@ -1,10 +1,12 @@
 # Notes
 
 ## Open questions
-SPEC.md doesn't settle these, so each has the answer that can't mislead an auditor.
+SPEC.md doesn't settle these. Each says what the library does today.
 - **Does the trace go above the parent?** No. A parent that's named is credited with all that reaches it, and is never looked up. Since any other holder may own the parent, their upper bounds include the parent's share. To find out who is at the very top, name no parent.
-- **What about a holder exactly at the threshold?** The question is "more than", so the verdict is `at_or_below`. If rounding leaves the bounds on both sides of it, as when the other half of a 50/50 venture is split in thirds, the verdict stays `undecided`.
+- **What about a holder exactly at the threshold?** The question is "more than", so the verdict is `at_or_below`. If rounding leaves the bounds on both sides of it, as when the other half of a 50/50 venture is split in thirds, the verdict stays `undecided`, even with every register complete. One register anywhere that doesn't divide evenly is enough, so that's the usual result for such a venture. Clearing it would take exact fractions.
 - **What if a register lists more shares than were issued?** Nothing says which line is wrong, so none is used, even if the excess is tiny, and all that reaches the company is unresolved.
+- **What if no register lists the parent?** It's found to own nothing that's been traced, and so can be cleared as `at_or_below`. That's right for a stranger. But it also happens, with no warning, if its id is spelled another way, or if the registers list it as a person, as they may a state. The report could say that the parent was never met.
+- **Must the main chains be exactly the largest?** A holder's first chain always is, and without loops the others are the next largest. But a chain that passes through companies in a loop may be missed, so the list may be short, or have a smaller chain in its place. Asking for more chains finds more of them. Finding them all would take a separate search for each company. Chains don't affect the bounds.
 
 ## What must always hold
 1. Attributed, unresolved and rounding shares add up to exactly the whole.
@@ -22,8 +24,7 @@ SPEC.md doesn't settle these, so each has the answer that can't mislead an audit
 - A share that ends in a circle of companies with no outside owner is unresolved. It's reported at the company whose register closed the circle. A circle that leaks less than 10^-18 a lap may be reported that way too.
 - Rounding is always down, and what it loses may belong to anybody, so it's in every upper bound. A loop that hardly leaks multiplies it.
 - A company whose share rounds to nothing isn't asked for.
-- Ids are compared exactly, so the caller has to give each party one spelling. A parent whose id is in no register is found to own nothing that's been traced.
+- Ids are compared exactly, so the caller has to give each party one spelling.
 - A business can't be named as its own parent.
 - A trace answers one question, and isn't saved. To ask another without paying again, the caller keeps the registry's answers, and gives them to a new trace as it asks for them.
-- A holder's first chain is always its largest. Without loops the others are the next largest, but inside a loop one of those may be missed. Chains don't affect the bounds.
 - The case tool prints percentages to four places. It rounds bounds outward, and rounds the totals and the gaps so that they add up as printed. So two equal gaps may differ in their last digit.

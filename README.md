@@ -58,6 +58,7 @@ fn main() -> Result<(), Box<dyn std::error::Error>> {
 - Shares of the business are whole numbers, out of `WHOLE`, which is 10^18.
 - `is_settled` says that no lookup could change the verdict. To tighten the bounds further, go on until `next_lookup` returns `None`. You can also stop early, and go on later.
 - If a request fails, try it again, or record `Unavailable`, which is final.
+- The parent has to be a `Party::Company` in the registers, with exactly the id that you name. Otherwise it's found to own nothing.
 - A company is an ultimate holder only if you answer `Ownerless`. An empty register means that its shareholders are missing.
 
 ## What's proved
@@ -79,7 +80,7 @@ Every step of 5,000 generated groups is compared with exact arithmetic, both in 
 - That a real group's ownership, worked out separately, is one of the solutions that the proof covers. This uses 600 groups with small stakes.
 - That when `is_settled` is false, some real answers do change a verdict.
 - That a report's holders and gaps come largest first, and that unlisted shares are reported under the right company.
-- The chains, which are compared with a search of every chain, and followed through the registers.
+- The chains, which are compared with a search of every chain, and followed through the registers. Where there are loops, only a holder's first chain is sure to be its largest, and others may be missed.
 - The Rust caller in hosts/rust.
 
 The proofs stop at the library's edge. What Rust passes in, such as a threshold from 0 to 1, is checked at run time, and the call returns an error if it's wrong.

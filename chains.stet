@@ -31,8 +31,8 @@ pub data Found { nodes: List<Size>, share: Share }
 //
 // There can be exponentially many chains, so only the best `limit` to a company are extended.
 // That always finds a node's largest chain, and without loops it finds the next largest too. In a
-// loop, one of those may be missed, if every better way to a company on it already has one of its
-// later companies.
+// loop, such a chain may be missed, if some of the better ways to a company on it already have one
+// of its later companies.
 pub fn Chains.find(owners: [Split?], limit: Size) -> Chains {
   proved require business < owners.size and stays_within(owners)
   claim result.node_count() == owners.size

@@ -16,7 +16,7 @@ pub data Finding {
   holder: Party,
   bounds: Bounds,
   verdict: Verdict,
-  // Its main chains, largest first.
+  // Its main chains, largest first. Where there are loops, any but the first may be missed.
   chains: List<Chain>,
 }
 
