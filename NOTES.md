@@ -2,11 +2,8 @@
 
 ## Open questions
 SPEC.md doesn't settle these. Each says what the library does today.
-- **Does the trace go above the parent?** No. A parent that's named is credited with all that reaches it, and is never looked up. Since any other holder may own the parent, their upper bounds include the parent's share. To find out who is at the very top, name no parent.
-- **What about a holder exactly at the threshold?** The question is "more than", so the verdict is `at_or_below`. If rounding leaves the bounds on both sides of it, as when the other half of a 50/50 venture is split in thirds, the verdict stays `undecided`, even with every register complete. One register anywhere that doesn't divide evenly is enough, so that's the usual result for such a venture. Clearing it would take exact fractions.
-- **What if a register lists more shares than were issued?** Nothing says which line is wrong, so none is used, even if the excess is tiny, and all that reaches the company is unresolved.
+- **May rounding keep a holder from a verdict?** If it leaves the bounds on both sides of the threshold, as when the other half of a 50/50 venture is split in thirds, the verdict stays `undecided`, even with every register complete. One register anywhere that doesn't divide evenly is enough, so that's the usual result for such a venture. Clearing it would take exact fractions.
 - **What if no register lists the parent?** It's found to own nothing that's been traced, and so can be cleared as `at_or_below`. That's right for a stranger. But it also happens, with no warning, if its id is spelled another way, or if the registers list it as a person, as they may a state. The report could say that the parent was never met.
-- **Must the main chains be exactly the largest?** A holder's first chain always is, and without loops the others are the next largest. But a chain that passes through companies in a loop may be missed, so the list may be short, or have a smaller chain in its place. Asking for more chains finds more of them. Finding them all would take a separate search for each company. Chains don't affect the bounds.
 
 ## What must always hold
 1. Attributed, unresolved and rounding shares add up to exactly the whole.
@@ -20,8 +17,12 @@ SPEC.md doesn't settle these. Each says what the library does today.
 
 ## Other rules
 - Ownership is a share of the capital, multiplied along each chain. Votes and control aren't considered.
+- The trace stops at a named parent, which is credited with all that reaches it and is never looked up. Any other holder may own the parent, so their upper bounds include its share.
+- A holder exactly at the threshold is at or below it.
+- A register that lists more than was issued is wholly unresolved, however small the excess.
+- Where there are loops, only a holder's first chain is sure to be its largest. Asking for more chains finds more of the others. Chains don't affect the bounds.
 - Shares that a company holds in itself are left out of its total, like any other loop.
-- A share that ends in a circle of companies with no outside owner is unresolved. It's reported at the company whose register closed the circle. A circle that leaks less than 10^-18 a lap may be reported that way too.
+- A share that ends in a circle of companies with no outside owner is unresolved. It may be anybody's, so it stays in every upper bound. It's reported at the company whose register closed the circle. A circle that leaks less than 10^-18 a lap may be reported that way too.
 - Rounding is always down, and what it loses may belong to anybody, so it's in every upper bound. A loop that hardly leaks multiplies it.
 - A company whose share rounds to nothing isn't asked for.
 - Ids are compared exactly, so the caller has to give each party one spelling.

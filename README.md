@@ -59,6 +59,7 @@ fn main() -> Result<(), Box<dyn std::error::Error>> {
 - `is_settled` says that no lookup could change the verdict. To tighten the bounds further, go on until `next_lookup` returns `None`. You can also stop early, and go on later.
 - If a request fails, try it again, or record `Unavailable`, which is final.
 - The parent has to be a `Party::Company` in the registers, with exactly the id that you name. Otherwise it's found to own nothing.
+- A register that lists more than was issued is wholly unresolved, however small the excess. If rounded percentages cover every holder, you can give their sum as the shares issued, such as 10,001 for 66.67%, 16.67% and 16.67%.
 - A company is an ultimate holder only if you answer `Ownerless`. An empty register means that its shareholders are missing.
 
 ## What's proved
