@@ -22,9 +22,9 @@ pub fn shop_trace(parent: Text? = none) -> Trace {
   })
 }
 
-// A register of 100 shares. A name in lower case is a person's, and any other is a company's.
-pub fn owned_by(holders: [(Str, Int)]) -> Answer {
-  :register(register_of(100, holders.map(((name, shares)) => (party(name), shares))))
+// A name in lower case is a person's, and any other is a company's.
+pub fn owned_by(holders: [(Str, Int)], issued: Int = 100) -> Answer {
+  :register(register_of(issued, holders.map(((name, shares)) => (party(name), shares))))
 }
 
 pub fn party(name: Str) -> Party {

@@ -11,7 +11,7 @@ part report, meaning, proofs/bounds, proofs/later, proofs/possible
 import ./chains { Chains }
 import ./flow { Split, Stake, Truth }
 import ./network { Network }
-import ./registry { Answer, Party, Register, Tally }
+import ./registry { Answer, Holding, Listing, Party, Register, Tally, listing_in }
 import ./shares { Bounds, Share, Threshold, Verdict, whole }
 
 // Who owns more than `threshold` of `business`?
@@ -48,6 +48,8 @@ pub type Trace {
   nodes: List<Node>,
   node_of: Map<Party, Size>,
   network: Network,
+  // Every line of every register that has been recorded, whether or not it adds up.
+  lines: ProofOnly<List<Holding>> = proof_only([]),
 }
   claim @nodes.size == @network.owners.size
   claim every party, at in @node_of { at < @nodes.size and @nodes[at].party == party }
@@ -112,6 +114,7 @@ export fn Trace.new(question: Question) -> Trace fails OwnParent {
       and result.share_at(question.business) == whole
       and result.network.owners.all(known => known is none)
       and result.nodes.all(node => node.role != :ultimate)
+      and result.lines.is_empty()
   }
 
   if question.parent == question.business { fail OwnParent { business: question.business } }
@@ -185,6 +188,14 @@ export fn Trace.record(edit self, company: Str, answer: Answer) fails Unwanted {
     if (old self).is_done_with(other) { @is_done_with(other) }
   }
 
+  // Every line of a recorded register counts toward the parent's listing, and nothing else does.
+  claim @lines
+    == if succeeds and answer is :register(register) {
+      old @lines + register.holdings
+    } else {
+      old @lines
+    }
+
   // Each answer gives the company the role that it should.
   claim if succeeds { @nodes[@node_of[:company(company)]].role.suits(answer) }
 
@@ -227,6 +238,8 @@ export fn Trace.record(edit self, company: Str, answer: Answer) fails Unwanted {
   at = @node_of.get(:company(company)) else fail :unknown_company(company)
   if @nodes[at].role == :parent { fail :named_parent(company) }
   if @nodes[at].role != :unresolved(:not_looked_up) { fail :already_answered(company) }
+
+  if answer is :register(register) { @lines = proof_only(@lines + register.holdings) }
 
   role: Role = match answer {
     :register(register) => if register.tally() is some(tally) {

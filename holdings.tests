@@ -74,22 +74,45 @@ fn Name.id(self) -> Str {
   if self == :shop { "Shop" } else { @name }
 }
 
+fn Filing.register(self) -> Register {
+  holdings = @holdings.map(((name, is_person, shares)) => {
+    (if is_person { Party.person(name.id()) } else { Party.company(name.id()) }, shares)
+  })
+
+  // If this wraps, it's one more register that can't be true.
+  var issued = @unlisted
+  for (_, shares) in holdings { issued = issued +% shares }
+  register_of(issued, holdings)
+}
+
 test "any numbers, recorded in any order, leave the whole accounted for" (filings: List<Filing>) {
   var trace = shop_trace(parent: "top")
   for filing in filings {
-    holdings = filing.holdings.map(((name, is_person, shares)) => {
-      (if is_person { Party.person(name.id()) } else { Party.company(name.id()) }, shares)
-    })
-
-    // If this wraps, it's one more register that can't be true.
-    var issued = filing.unlisted
-    for (_, shares) in holdings { issued = issued +% shares }
-    trace.record(filing.company.id(), :register(register_of(issued, holdings))) catch _ { continue }
+    trace.record(filing.company.id(), :register(filing.register())) catch _ { continue }
 
     report = trace.report()
     found =
       report.holders.sum(finding => finding.bounds.lower) + (report.parent?.bounds.lower else 0)
     expect found + report.gaps.sum(gap => gap.share) + report.rounding == whole
+  }
+}
+
+test "the parent's listing goes by every line of every answer that's taken" (
+  filings: List<Filing>,
+) {
+  var trace = shop_trace(parent: "top"), as_company = false, as_person = false
+  for filing in filings {
+    {
+      trace.record(filing.company.id(), :register(filing.register()))
+      for (name, is_person, _) in filing.holdings {
+        if name != :top { continue }
+        if is_person { as_person = true } else { as_company = true }
+      }
+    } catch _ {}
+
+    listing = trace.report(0).parent_listing
+    expect (listing == :listed) == as_company
+    expect (listing == :not_listed) == (not as_company and not as_person)
   }
 }
 

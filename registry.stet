@@ -28,6 +28,20 @@ pub type Answer =
   // The registry has no record, or the caller has given up on it.
   | unavailable
 
+// Whether the lines of some registers name a company.
+pub type Listing =
+  // Some line names a company with its id.
+  | listed
+  // None does, but some line names a person with that id.
+  | only_as_person
+  // No line has its id, which may be spelled another way.
+  | not_listed
+
+pub spec fn listing_in(lines: [Holding], id: Str) -> Listing {
+  if lines.any(line => line.holder == :company(id)) { return :listed }
+  if lines.any(line => line.holder == :person(id)) { :only_as_person } else { :not_listed }
+}
+
 // A register that adds up. Each holder has one entry, and holds at least one share.
 pub data Tally { held: Map<Party, Int>, unlisted: Int }
 

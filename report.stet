@@ -26,6 +26,9 @@ pub data Gap { company: Text, reason: Reason, share: Share }
 pub data Report {
   // The parent, if the question named one, whether or not any register lists it.
   parent: Finding?,
+  // Whether the registers so far list the parent, if the question named one. Unless they do, its
+  // verdict may be about the wrong id, so show a warning with it.
+  parent_listing: Listing?,
   // The ultimate holders, largest first. Any of them may own the parent, so their upper bounds
   // include its share.
   holders: List<Finding>,
@@ -71,6 +74,9 @@ export fn Trace.report(self, max_chains: Size = 3) -> Report {
 
   // There's a parent just if the question named one, and it's that company.
   claim result.parent?.holder == @question.parent.map(id => Party.company(id))
+
+  // **No silent miss.** The parent is called listed exactly when a recorded register names it.
+  claim result.parent_listing == @question.parent.map(id => listing_in(@lines, id))
 
   // **True bounds,** and verdicts that come from them.
   claim every finding in result.holders { @is_right(finding, :ultimate) }
@@ -126,6 +132,7 @@ export fn Trace.report(self, max_chains: Size = 3) -> Report {
   proof bounds_enclose(self, unseen_bounds, @nodes.size)
   Report {
     parent,
+    parent_listing: @question.parent.map(_ => Listing.listed),
     holders,
     unseen_bounds,
     unseen_verdict: @question.threshold.verdict(unseen_bounds),

@@ -95,6 +95,58 @@ test "rounding can't tip a holder over or under the threshold" {
   expect report.parent?.verdict == :undecided
 }
 
+test "a parent whose id is spelled another way isn't listed" {
+  var trace = shop_trace(parent: "Apex")
+  trace.record("Shop", owned_by([("APEX", 80), ("ann", 20)]))
+  trace.record("APEX", owned_by([("bo", 1)], issued: 1))
+  report = trace.report()
+  expect report.parent?.bounds == between(0, 0) and report.parent?.verdict == :at_or_below
+  expect report.parent_listing == :not_listed
+}
+
+test "a parent that's listed only as a person is an ultimate holder" {
+  var trace = shop_trace(parent: "norway")
+  trace.record("Shop", owned_by([("norway", 80), ("ann", 20)]))
+  report = trace.report()
+  expect report.parent?.bounds == between(0, 0) and report.parent?.verdict == :at_or_below
+  expect report.parent_listing == :only_as_person
+  expect report.holders[0].holder == :person("norway")
+  expect report.holders[0].bounds == between(80, 80) and report.holders[0].verdict == :above
+}
+
+test "a question may be settled before the parent is listed" {
+  var trace = shop_trace(parent: "Apex")
+  trace.record("Shop", owned_by([("ann", 60), ("Mills", 40)]))
+  expect trace.is_settled() and trace.report().parent?.verdict == :at_or_below
+  expect trace.report().parent?.bounds == between(0, 40)
+  expect trace.report().parent_listing == :not_listed
+  trace.record("Mills", owned_by([("Apex", 1)], issued: 1))
+  expect trace.report().parent?.bounds == between(40, 40)
+  expect trace.report().parent_listing == :listed
+}
+
+test "a register lists the parent whether or not it adds up" {
+  issued = each(10_000, 10_001)
+  var trace = shop_trace(parent: "Apex")
+  trace.record("Shop", owned_by([("Apex", 6667), ("ann", 1667), ("bo", 1667)], issued))
+  report = trace.report()
+  expect report.parent_listing == :listed
+  if issued == 10_000 {
+    expect report.unresolved == whole
+    expect report.parent?.bounds == between(0, 100) and report.parent?.verdict == :undecided
+  } else {
+    expect report.parent?.verdict == :above
+  }
+}
+
+test "a line of no shares lists the parent, but a refused answer doesn't" {
+  var trace = shop_trace(parent: "Apex")
+  expect trace.record("Mills", owned_by([("Apex", 100)])) fails :unknown_company("Mills")
+  expect trace.report().parent_listing == :not_listed
+  trace.record("Shop", owned_by([("Apex", 0), ("ann", 100)]))
+  expect trace.report().parent_listing == :listed
+}
+
 test "the question is settled as soon as the parent has a verdict" {
   var trace = shop_trace(parent: "Top")
   trace.record("Shop", owned_by([("Top", 40), ("A", 55), ("B", 5)]))
