@@ -3,7 +3,6 @@
 ## Open questions
 SPEC.md doesn't settle these. Each says what the library does today.
 - **May rounding keep a holder from a verdict?** If it leaves the bounds on both sides of the threshold, as when the other half of a 50/50 venture is split in thirds, the verdict stays `undecided`, even with every register complete. One register anywhere that doesn't divide evenly is enough, so that's the usual result for such a venture. Clearing it would take exact fractions.
-- **What if no register lists the parent?** It's found to own nothing that's been traced, and so can be cleared as `at_or_below`. That's right for a stranger. But it also happens, with no warning, if its id is spelled another way, or if the registers list it as a person, as they may a state. The report could say that the parent was never met.
 
 ## What must always hold
 1. Attributed, unresolved and rounding shares add up to exactly the whole.
@@ -14,6 +13,7 @@ SPEC.md doesn't settle these. Each says what the library does today.
 6. The next lookup is the company where the most remains unexplained.
 7. Bounds never widen, and once a question is settled, no lookup changes its verdicts.
 8. No answer, however wrong, can close a trace and lose the lookups that were paid for.
+9. A report calls the parent listed exactly when a recorded register names that company.
 
 ## Other rules
 - Ownership is a share of the capital, multiplied along each chain. Votes and control aren't considered.
@@ -26,6 +26,7 @@ SPEC.md doesn't settle these. Each says what the library does today.
 - Rounding is always down, and what it loses may belong to anybody, so it's in every upper bound. A loop that hardly leaks multiplies it.
 - A company whose share rounds to nothing isn't asked for.
 - Ids are compared exactly, so the caller has to give each party one spelling.
+- Every line of a recorded register counts toward the parent's listing, even one of no shares, or one in a register that doesn't add up. A refused answer counts for nothing. The listing changes no bound, verdict or lookup, so a question can be settled before the parent is listed.
 - A business can't be named as its own parent.
 - A trace answers one question, and isn't saved. To ask another without paying again, the caller keeps the registry's answers, and gives them to a new trace as it asks for them.
 - The case tool prints percentages to four places. It rounds bounds outward, and rounds the totals and the gaps so that they add up as printed. So two equal gaps may differ in their last digit.

@@ -49,7 +49,9 @@ fn main() -> Result<(), Box<dyn std::error::Error>> {
         trace.record(&next.company, &look_up(&next.company))?;
     }
 
-    let apex = trace.report(3)?.parent.unwrap(); // With up to 3 chains for each holder.
+    let report = trace.report(3)?; // With up to 3 chains for each holder.
+    assert_eq!(report.parent_listing, Some(Listing::Listed)); // If it isn't, warn the auditor.
+    let apex = report.parent.unwrap();
     assert_eq!(apex.bounds, Bounds { lower: WHOLE / 100 * 60, upper: WHOLE });
     assert_eq!(apex.verdict, Verdict::Above);
     Ok(())
@@ -58,7 +60,7 @@ fn main() -> Result<(), Box<dyn std::error::Error>> {
 - Shares of the business are whole numbers, out of `WHOLE`, which is 10^18.
 - `is_settled` says that no lookup could change the verdict. To tighten the bounds further, go on until `next_lookup` returns `None`. You can also stop early, and go on later.
 - If a request fails, try it again, or record `Unavailable`, which is final.
-- The parent has to be a `Party::Company` in the registers, with exactly the id that you name. Otherwise it's found to own nothing.
+- The parent has to be a `Party::Company` in the registers, with exactly the id that you name. Otherwise it's found to own nothing, so look at the report's `parent_listing` before you trust a verdict. It's `Listed`, `OnlyAsPerson` or `NotListed`, by the registers recorded so far, and the case tool prints a warning for the last two.
 - A register that lists more than was issued is wholly unresolved, however small the excess. If rounded percentages cover every holder, you can give their sum as the shares issued, such as 10,001 for 66.67%, 16.67% and 16.67%.
 - A company is an ultimate holder only if you answer `Ownerless`. An empty register means that its shareholders are missing.
 
@@ -66,6 +68,7 @@ fn main() -> Result<(), Box<dyn std::error::Error>> {
 For any registers, recorded in any order:
 - A report's attributed, unresolved and rounding shares add up to exactly the whole. The attributed share is the sum of the listed lower bounds, and the unresolved share is the sum of the listed gaps.
 - A report has a parent just if the question named one, and it's that company. It lists each ultimate holder that has been met, once, and each gap that holds a share.
+- A report calls the parent listed exactly when a recorded register names that company, and listed only as a person exactly when none does but one names a person with its id.
 - Each holder's true share is within its bounds, loops included, whoever turns out to hold the shares that are missing or not yet looked up. That covers the parent, and ultimate holders who haven't been found. A true share is one that solves the ownership equations of the registers that add up, which are taken to be correct. Those equations have a solution however the gaps are filled.
 - Bounds never widen. A holder who has just been found is within the earlier bounds for unseen holders.
 - A holder is declared above the threshold, or at or below it, exactly when both bounds agree.

@@ -48,6 +48,7 @@ pub type Trace {
   nodes: List<Node>,
   node_of: Map<Party, Size>,
   network: Network,
+  parent_listing: Listing = :not_listed,
   // Every line of every register that has been recorded, whether or not it adds up.
   lines: ProofOnly<List<Holding>> = proof_only([]),
 }
@@ -57,6 +58,7 @@ pub type Trace {
   claim @node_of.get(:company(@question.business)) == network.business
   claim (@parent_node() is none) == (@question.parent is none)
   claim every at, node in @nodes { (node.role == :parent) == (@parent_node() == at) }
+  claim if @question.parent is some(parent) { @parent_listing == listing_in(@lines, parent) }
   // A party has only one node, which is never a register's unlisted shares or its pool, and only a
   // company can wait for a lookup.
   claim every at, node in @nodes {
@@ -239,7 +241,12 @@ export fn Trace.record(edit self, company: Str, answer: Answer) fails Unwanted {
   if @nodes[at].role == :parent { fail :named_parent(company) }
   if @nodes[at].role != :unresolved(:not_looked_up) { fail :already_answered(company) }
 
-  if answer is :register(register) { @lines = proof_only(@lines + register.holdings) }
+  if answer is :register(register) {
+    @lines = proof_only(@lines + register.holdings)
+    if @question.parent is some(parent) {
+      @parent_listing = @parent_listing.after(register, parent)
+    }
+  }
 
   role: Role = match answer {
     :register(register) => if register.tally() is some(tally) {
@@ -374,6 +381,7 @@ fn Trace.node_for(edit self, party: Party, role: Role) -> Size {
 // Nodes may have been added, but the earlier ones are as they were.
 spec fn Trace.extends(self, earlier: Trace) -> Bool {
   @question == earlier.question
+    and @lines == earlier.lines
     and earlier.nodes.is_prefix_of(@nodes)
     and earlier.network.flow.amounts.is_prefix_of(@network.flow.amounts)
     and @network.flow.rounding == earlier.network.flow.rounding

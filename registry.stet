@@ -42,6 +42,20 @@ pub spec fn listing_in(lines: [Holding], id: Str) -> Listing {
   if lines.any(line => line.holder == :person(id)) { :only_as_person } else { :not_listed }
 }
 
+// Returns how a company is listed once this register has been read as well.
+pub fn Listing.after(self, register: Register, id: Str) -> Listing {
+  claim every earlier: List<Holding> {
+    if self == listing_in(earlier, id) { result == listing_in(earlier + register.holdings, id) }
+  }
+
+  if self == :listed
+      or register.holdings.any(line => line.holder is :company(name) and name == id) {
+    return :listed
+  }
+
+  if register.holdings.any(line => line.holder.id() == id) { :only_as_person } else { self }
+}
+
 // A register that adds up. Each holder has one entry, and holds at least one share.
 pub data Tally { held: Map<Party, Int>, unlisted: Int }
 

@@ -132,7 +132,7 @@ export fn Trace.report(self, max_chains: Size = 3) -> Report {
   proof bounds_enclose(self, unseen_bounds, @nodes.size)
   Report {
     parent,
-    parent_listing: @question.parent.map(_ => Listing.listed),
+    parent_listing: @question.parent.map(_ => @parent_listing),
     holders,
     unseen_bounds,
     unseen_verdict: @question.threshold.verdict(unseen_bounds),

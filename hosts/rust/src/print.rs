@@ -1,13 +1,14 @@
 //! Prints a report for an auditor.
-use stet_holdings::{Bounds, Finding, Party, Reason, Report, Verdict, WHOLE};
+use stet_holdings::{Bounds, Finding, Listing, Party, Reason, Report, Verdict, WHOLE};
 
 /// The smallest share that's printed, which is 0.0001%.
 const STEP: i64 = WHOLE / 1_000_000;
 
 pub fn print_report(report: &Report) {
-    if let Some(parent) = &report.parent {
+    if let (Some(parent), Some(listing)) = (&report.parent, report.parent_listing) {
         println!("Parent");
         print_finding(parent);
+        print_warning(parent, listing);
     }
 
     println!("Ultimate holders");
@@ -41,6 +42,22 @@ fn print_finding(finding: &Finding) {
     for chain in &finding.chains {
         let links: String = chain.companies.iter().map(|company| format!(" > {company}")).collect();
         println!("    {} by {name}{links}", nearest(chain.share));
+    }
+}
+
+/// A parent that isn't listed has no chains, so this comes just under its bounds.
+fn print_warning(parent: &Finding, listing: Listing) {
+    let (Party::Person(name) | Party::Company(name)) = &parent.holder;
+    match listing {
+        Listing::Listed => {}
+        Listing::OnlyAsPerson => {
+            println!(
+                "    warning: {name} is listed only as a person, so ask without naming a parent"
+            )
+        }
+        Listing::NotListed => {
+            println!("    warning: no register read so far lists {name}, so check its id")
+        }
     }
 }
 
