@@ -2,7 +2,7 @@ import ./flow { Truth }
 import ./groups { Group, Order, number_of, party_count, random_group }
 import ./helpers { owned_by, percent, register_of, shop_trace }
 import ./holdings { Gap }
-import ./shares { Bounds, whole }
+import ./shares { Bounds, Threshold, whole }
 
 fn between(lower: Int, upper: Int) -> Bounds {
   Bounds { lower: percent(lower), upper: percent(upper) }
@@ -82,17 +82,48 @@ test "a company's own shares don't dilute its holders" {
   expect trace.report().holders[0].bounds == between(60, 60)
 }
 
-test "rounding can't tip a holder over or under the threshold" {
-  var trace = shop_trace(parent: "Top")
-  trace.record("Shop", :register(register_of(6, [
-    (:company("Top"), 3),
-    (:person("ann"), 2),
-    (:person("bo"), 1),
-  ])))
+test "a 50/50 venture is cleared, though its other side divides unevenly" {
+  var trace = shop_trace(parent: "Apex")
+  trace.record("Shop", owned_by([("Apex", 50), ("Mills", 50)]))
+  expect trace.report().parent?.verdict == :undecided and not trace.is_settled()
+  trace.record("Mills", owned_by([("ann", 1), ("bo", 1), ("cy", 1)], issued: 3))
+  report = trace.report()
+  expect report.parent?.bounds == between(50, 50) and report.parent?.verdict == :at_or_below
+  expect trace.is_settled() and report.rounding == 2
+}
+
+test "what others in the same register lose to rounding isn't the parent's" {
+  var trace = shop_trace(parent: "Apex")
+  trace.record("Shop", owned_by([("Apex", 3), ("ann", 2), ("bo", 1)], issued: 6))
   report = trace.report()
   expect report.rounding == 1 and report.attributed == whole - 1
-  expect report.parent?.bounds == Bounds { lower: whole / 2, upper: whole / 2 + 1 }
-  expect report.parent?.verdict == :undecided
+  expect report.parent?.bounds == between(50, 50) and report.parent?.verdict == :at_or_below
+}
+
+test "a loop that a holder has no part in doesn't blur its share" {
+  threshold = Threshold { numerator: 1, denominator: 4 }
+  var trace = Trace.new(Question { business: "Shop", parent: none, threshold })
+  trace.record("Shop", owned_by([("ann", 1), ("Mills", 3)], issued: 4))
+  trace.record("Mills", owned_by([("bo", 3), ("Freight", 4)], issued: 7))
+  trace.record("Freight", owned_by([("Mills", 1), ("cy", 2)], issued: 3))
+  report = trace.report()
+  [bo, cy, ann] = report.holders else panic("there are three holders")
+  expect ann.bounds == between(25, 25) and ann.verdict == :at_or_below
+  expect i128(bo.bounds.lower) * 68 <= i128(whole) * 27 <= i128(bo.bounds.upper) * 68
+  expect i128(cy.bounds.lower) * 17 <= i128(whole) * 6 <= i128(cy.bounds.upper) * 17
+  expect bo.verdict == :above and cy.verdict == :above
+  expect report.parent is none and report.parent_listing is none
+}
+
+test "half a unit that may be the parent's keeps it undecided" {
+  var trace = shop_trace(parent: "Apex"), holders: List<(Str, Int)> = [("ann", whole - 1)]
+  last_holder: Str? = each("Apex", "Freight", none)
+  if last_holder is some(name) { holders.push((name, 1)) }
+  trace.record("Shop", owned_by([("Apex", 1), ("Mills", 1)], issued: 2))
+  trace.record("Mills", owned_by(holders, issued: whole))
+  expect trace.next_lookup() is none
+  expect trace.report().parent?.bounds == Bounds { lower: whole / 2, upper: whole / 2 + 1 }
+  expect trace.report().parent?.verdict == :undecided
 }
 
 test "a parent whose id is spelled another way isn't listed" {

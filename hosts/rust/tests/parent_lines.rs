@@ -54,3 +54,23 @@ fn a_parent_in_a_register_that_does_not_add_up_gets_no_warning() {
         ["  Apex: 0.0000% to 100.0000%, undecided"]
     );
 }
+
+#[test]
+fn a_parent_with_exactly_half_is_cleared() {
+    let registry = [
+        "register Bakery 100",
+        "company Apex 50",
+        "company Mills 50",
+        "register Mills 3",
+        "person Ann 1",
+        "person Bo 1",
+        "person Cy 1",
+    ];
+    assert_eq!(
+        parent_lines("venture.txt", "Apex", &registry),
+        [
+            "  Apex: 50.0000% to 50.0000%, at or below the threshold",
+            "    50.0000% by Apex > Bakery",
+        ]
+    );
+}
