@@ -57,6 +57,27 @@ pub fn random_group(seed: u64, most_shares: Int) -> Group {
   Group { companies, parent, threshold, favorites }
 }
 
+// Every register is complete and few lead back down, so shares that come out whole are often found
+// beside rounded ones, pools and loops.
+pub fn complete_group(seed: u64) -> Group {
+  var rng = random.new(~seed), companies = List<Company>()
+  for at in 0..company_count {
+    issued = rng.choice([0, 2, 3, 4, 6, 7, 10, 12, 600]) else never
+    var lines = List<Line>(), left = issued
+    while left > 0 {
+      most = if issued > 100 and lines.size < 2 { 7 } else { left }
+      shares = if left == issued and rng.below(2) == 0 { issued / 2 } else { 1 + rng.below(most) }
+      lowest = if rng.below(8) == 0 { 0 } else { at + 1 }
+      lines.push(Line { holder: lowest + rng.below(party_count - lowest), shares, is_listed: true })
+      left -= shares
+    }
+
+    companies.push(Company { lines, former_holder: none, filing: :sound })
+  }
+
+  Group { ..random_group(seed, most_shares: 1), companies }
+}
+
 // Gives two people under 1% each of the first `count` companies, so that they may be pooled.
 pub fn Group.with_small_holders(self, count: Int) -> Group {
   var group = copy self

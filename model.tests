@@ -1,6 +1,8 @@
 // Compares every step of tracing a generated group with the exact answer.
 
-import ./groups { Group, Order, Step, company_count, number_of, party, party_count, random_group }
+import ./groups {
+  Group, Order, Step, company_count, complete_group, number_of, party, party_count, random_group,
+}
 import ./holdings { Finding, Reason, Report, Trace }
 import ./registry { Answer, Holding, Register }
 import ./shares { Bounds, Threshold, Verdict, whole }
@@ -37,6 +39,65 @@ fn Group.expect_real_chains(self, holder: Int, finding: Finding, fetched: [Int])
   }
 }
 
+// Marks each party that owns some of a company, at any remove, by the answers so far.
+fn Group.parties_above(self, fetched: [Int], company: Int) -> List<Bool> {
+  var is_above = List.filled(party_count, false)
+  for _ in fetched {
+    for at in fetched {
+      if at != company and not is_above[at] { continue }
+      for line in @companies[at].lines { is_above[line.holder] = true }
+    }
+  }
+
+  is_above
+}
+
+// Whether each company that's been met is answered in full, and leads to the parent or a holder.
+fn Group.is_fully_traced(self, fetched: [Int]) -> Bool {
+  for at, company in @companies {
+    if @is_waiting(fetched, at) { return false }
+    if not fetched.has(at) or company.answer() == :ownerless { continue }
+    if company.filing != :sound or company.lines.any(line => not line.is_listed) { return false }
+
+    var has_way_out = false
+    for owner, is_above in @parties_above(fetched, at) {
+      if is_above and (not fetched.has(owner) or @companies[owner].lines.is_empty()) {
+        has_way_out = true
+      }
+    }
+
+    if not has_way_out { return false }
+  }
+
+  true
+}
+
+// Whether each chain that takes this share from a company up to the holder avoids loops, comes to
+// whole units at every step, and doesn't end in a person's stake of 1% or less.
+fn Group.has_plain_chains(self, fetched: [Int], holder: Int, company: Int, share: i128) -> Bool {
+  is_above = @parties_above(fetched, company)
+  if not is_above[holder] { return true }
+  if is_above[company] { return false }
+
+  lines = @companies[company].lines
+  issued = i128(lines.sum(line => line.shares))
+  for owner in 0..party_count {
+    held = i128(lines.sum(line => if line.holder == owner { line.shares } else { 0 }))
+    if held == 0 or (owner != holder and not @parties_above(fetched, owner)[holder]) { continue }
+    if share * held % issued != 0 or (owner >= company_count and held * 100 <= issued) {
+      return false
+    }
+
+    if not @has_plain_chains(fetched, holder, owner, share * held / issued) { return false }
+  }
+
+  true
+}
+
+fn Group.must_be_exact(self, fetched: [Int], holder: Int) -> Bool {
+  @is_fully_traced(fetched) and @has_plain_chains(fetched, holder, company: 0, share: whole)
+}
+
 fn findings_in(report: Report) -> List<Finding> {
   var findings = copy report.holders
   if report.parent is some(parent) { findings.push(parent) }
@@ -65,6 +126,7 @@ fn Group.expect_right(self, report: Report, fetched: [Int]) {
       @expect_true_of(number, finding.bounds, finding.verdict)
       @expect_reached(number, finding.bounds.lower, fetched, report.rounding)
       @expect_real_chains(number, finding, fetched)
+      if @must_be_exact(fetched, number) { expect finding.bounds.lower == finding.bounds.upper }
       continue
     }
 
@@ -163,6 +225,26 @@ test "that holds when small holders are pooled" {
 test "the bounds hold when stakes differ by 18 orders of magnitude" {
   group = random_group(u64(each(0..2000)), most_shares: whole)
   _ = group.trace_checked(each(Order.all))
+}
+
+test "with complete registers, a share that's never rounded is known exactly" {
+  _ = complete_group(u64(each(0..2000))).trace_checked(each(Order.all))
+}
+
+test "those groups often have such a share, while others are rounded" {
+  var found = 0
+  for seed in 0..200 {
+    group = complete_group(u64(seed))
+    [.., last] = group.steps(:largest_first) else never
+    report = last.trace.report(0)
+    has_one = findings_in(report).any(finding => {
+      finding.bounds.lower > 0 and group.must_be_exact(last.fetched, number_of(finding.holder.id()))
+    })
+
+    if has_one and report.rounding > 0 { found += 1 }
+  }
+
+  expect found >= 20
 }
 
 // Nobody's register lists this person.
