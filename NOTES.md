@@ -1,8 +1,7 @@
 # Notes
 
 ## Open questions
-SPEC.md doesn't settle these. Each says what the library does today.
-- **May rounding keep a holder from a verdict?** If it leaves the bounds on both sides of the threshold, as when the other half of a 50/50 venture is split in thirds, the verdict stays `undecided`, even with every register complete. One register anywhere that doesn't divide evenly is enough, so that's the usual result for such a venture. Clearing it would take exact fractions.
+- **Should a company whose share rounds to nothing be asked for, if its answer could clear a holder?** It isn't, but the caller may still record it. So in that case `next_lookup` returns none while `is_settled` is false, since a settled verdict must never change. The report doesn't name the company.
 
 ## What must always hold
 1. Attributed, unresolved and rounding shares add up to exactly the whole.
@@ -23,7 +22,8 @@ SPEC.md doesn't settle these. Each says what the library does today.
 - Where there are loops, only a holder's first chain is sure to be its largest. Asking for more chains finds more of the others. Chains don't affect the bounds.
 - Shares that a company holds in itself are left out of its total, like any other loop.
 - A share that ends in a circle of companies with no outside owner is unresolved. It may be anybody's, so it stays in every upper bound. It's reported at the company whose register closed the circle. A circle that leaks less than 10^-18 a lap may be reported that way too.
-- Rounding is always down, and what it loses may belong to anybody, so it's in every upper bound. A loop that hardly leaks multiplies it.
+- Rounding is always down, and a loop that hardly leaks multiplies it. It's in every upper bound while any company is unanswered. After that it's left out for each holder who can own no part of a share that was rounded. Anybody may own a gap or the parent, so if one of their shares was rounded, it stays in for all.
+- The parent's bounds, or an ultimate holder's if no parent is named, are both its exact share under the four conditions in README.md.
 - A company whose share rounds to nothing isn't asked for.
 - Ids are compared exactly, so the caller has to give each party one spelling.
 - Every line of a recorded register counts toward the parent's listing, even one of no shares, or one in a register that doesn't add up. A refused answer counts for nothing. The listing changes no bound, verdict or lookup, so a question can be settled before the parent is listed.

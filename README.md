@@ -58,11 +58,20 @@ fn main() -> Result<(), Box<dyn std::error::Error>> {
 }
 ```
 - Shares of the business are whole numbers, out of `WHOLE`, which is 10^18.
-- `is_settled` says that no lookup could change the verdict. To tighten the bounds further, go on until `next_lookup` returns `None`. You can also stop early, and go on later.
+- `is_settled` says that no lookup could change the verdict. To tighten the bounds further, go on until `next_lookup` returns `None`. You can also stop early, and go on later. Stop at `None` even if the question isn't settled, as it may hang on a company whose share rounds to nothing, which isn't asked for.
 - If a request fails, try it again, or record `Unavailable`, which is final.
 - The parent has to be a `Party::Company` in the registers, with exactly the id that you name. Otherwise it's found to own nothing, so look at the report's `parent_listing` before you trust a verdict. It's `Listed`, `OnlyAsPerson` or `NotListed`, by the registers recorded so far, and the case tool prints a warning for the last two.
 - A register that lists more than was issued is wholly unresolved, however small the excess. If rounded percentages cover every holder, you can give their sum as the shares issued, such as 10,001 for 66.67%, 16.67% and 16.67%.
 - A company is an ultimate holder only if you answer `Ownerless`. An empty register means that its shareholders are missing.
+
+### When a share is exact
+Rounding that can't be a holder's is left out of its upper bound, once no company is unanswered. So a parent with exactly half is cleared, however the other half divides. The parent's two bounds, or any ultimate holder's if no parent is named, are both its exact share when all of these hold:
+- Every company that has been met, apart from the parent, is answered as ownerless or with a complete register, and there's no closed circle.
+- None of the holder's chains passes through a company in a loop. Loops elsewhere don't matter.
+- Along each of its chains, from the business upward, every step comes to a whole number of the 10^18 units.
+- It isn't a person with 1% or less of some register.
+
+A holder whose own share is rounded on the way may stay undecided, as 75% of a third does against a threshold of 1/4.
 
 ## What's proved
 For any registers, recorded in any order:

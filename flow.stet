@@ -72,7 +72,13 @@ pub fn Split.without(self, company: Size) -> Split? {
 }
 
 // Where the whole is at present.
-pub type Flow { pub readonly amounts: List<Share>, pub readonly rounding: Share }
+pub type Flow {
+  pub readonly amounts: List<Share>,
+  pub readonly rounding: Share,
+  // Marks the nodes that the rounding was taken from.
+  pub readonly is_short: List<Bool>,
+}
+  claim @is_short.size == @amounts.size
   claim @amounts.sum() + @rounding == whole
 
 pub fn Flow.starting_at(node: Size, node_count: Size) -> Flow {
@@ -82,6 +88,7 @@ pub fn Flow.starting_at(node: Size, node_count: Size) -> Flow {
   Flow {
     amounts: List.filled_by(node_count, each => if each == node { whole } else { 0 }),
     rounding: 0,
+    is_short: List.filled(node_count, false),
   }
 }
 
@@ -89,6 +96,7 @@ pub fn Flow.add_node(edit self) {
   claim every truth: Truth { truth.share_of(@amounts) == truth.share_of(old @amounts) }
 
   @amounts.push(0)
+  @is_short.push(false)
 }
 
 // Passes all that's at `company` to its owners. Each part is rounded down, so that no owner gets
@@ -105,6 +113,9 @@ pub fn Flow.push(edit self, company: Size, split: Split) {
   claim every truth: Truth {
     if truth.allows(company, split) { truth.share_of(@amounts) <= truth.share_of(old @amounts) }
   }
+
+  // Nothing says which owners lost what the split leaves out, so it's the company's own loss.
+  if split.stakes.sum(stake => stake.weight) < split.total { @is_short[company] = true }
 
   amount = @amounts[company]
   @amounts[company] = 0
@@ -132,6 +143,10 @@ pub fn Flow.push(edit self, company: Size, split: Split) {
     proof parts_fit(old @rounding + amount - @rounding, part, amount, split, at)
     @rounding -= part
     @amounts[stake.owner] += part
+    if i128(part) * i128(split.total) < i128(amount) * i128(stake.weight) {
+      @is_short[stake.owner] = true
+    }
+
     prove every truth: Truth {
       (truth.share_of(@amounts) - truth.share_of(emptied)) * split.total
         <= amount * truth.through(split.stakes[..at + 1])

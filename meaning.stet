@@ -86,23 +86,59 @@ spec fn Trace.parent_amount(self) -> Int {
   if @parent_node() is some(at) { @network.flow.amounts[at] } else { 0 }
 }
 
+spec fn Trace.is_finished(self) -> Bool {
+  every node in @nodes { node.role != :unresolved(:not_looked_up) }
+}
+
+spec fn Trace.owes_anybody_at(self, node: Int) -> Bool {
+  @network.is_owed.get(node) == true
+    and @nodes[node].role is :parent | :unresolved(_)
+    and @nodes[node].role != :unresolved(:not_looked_up)
+}
+
+// The rounding, unless the answers so far let the node own some of it.
+spec fn Trace.unowed_rounding(self, node: Int) -> Int {
+  if @network.is_owed.get(node) == true or any at in 0..@nodes.size { @owes_anybody_at(at) } {
+    0
+  } else {
+    @network.flow.rounding
+  }
+}
+
+// The parent, an ultimate holder, or one who hasn't been found.
+spec fn Trace.is_holder(self, node: Int) -> Bool {
+  node == @nodes.size or @nodes.get(node)?.role is some(:ultimate | :parent)
+}
+
 // The bounds that a report gives a node. One that isn't a holder, or not yet, has an unseen
 // holder's.
 spec fn Trace.least(self, node: Int) -> Int {
   if @nodes.get(node)?.role is some(:ultimate | :parent) { @network.flow.amounts[node] } else { 0 }
 }
 
-spec fn Trace.most(self, node: Int) -> Int { whole - @ultimate_total() + @ultimate_amount(node) }
+spec fn Trace.most(self, node: Int) -> Int {
+  @not_with_others(node) - if @is_finished() { @unowed_rounding(node) } else { 0 }
+}
+
+spec fn Trace.not_with_others(self, node: Int) -> Int {
+  whole - @ultimate_total() + @ultimate_amount(node)
+}
+
+// What the upper bound would come to if every waiting company turned out to be ownerless.
+spec fn Trace.lowest_most(self, node: Int) -> Int {
+  @not_with_others(node) - @waiting_total() - @unowed_rounding(node)
+}
 
 spec fn Trace.has_bounds(self, node: Int, bounds: Bounds) -> Bool {
   bounds.lower == @least(node) and bounds.upper == @most(node)
 }
 
-// **Bounds only tighten,** and by no more than the share that was waiting for lookups.
+// **Bounds only tighten,** and by no more than the share that was waiting for lookups, and the
+// rounding that could still be ruled out.
 pub proof fn bounds_only_tighten(earlier: Trace, later: Trace, node: Int) {
   require later.comes_after(earlier)
   claim 0 <= later.least(node) - earlier.least(node) <= earlier.waiting_total()
-  claim 0 <= earlier.most(node) - later.most(node) <= earlier.waiting_total()
+  claim earlier.lowest_most(node) <= later.most(node) <= earlier.most(node)
 
   gains_were_waiting(earlier, later, node, later.nodes.size)
 }
@@ -125,7 +161,7 @@ spec fn Trace.verdict_on(self, node: Int) -> Verdict {
 spec fn Trace.hangs_on_lookups(self, node: Int) -> Bool {
   @verdict_on(node) == :undecided
     and (@is_over_threshold(@least(node) + @waiting_total())
-      or not @is_over_threshold(@most(node) - @waiting_total()))
+      or not @is_over_threshold(@lowest_most(node)))
 }
 
 spec fn Trace.is_right(self, finding: Finding, role: Role) -> Bool {

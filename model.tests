@@ -95,7 +95,9 @@ fn Group.has_plain_chains(self, fetched: [Int], holder: Int, company: Int, share
 }
 
 fn Group.must_be_exact(self, fetched: [Int], holder: Int) -> Bool {
-  @is_fully_traced(fetched) and @has_plain_chains(fetched, holder, company: 0, share: whole)
+  (@parent is none or @parent == holder)
+    and @is_fully_traced(fetched)
+    and @has_plain_chains(fetched, holder, company: 0, share: whole)
 }
 
 fn findings_in(report: Report) -> List<Finding> {
@@ -228,20 +230,27 @@ test "the bounds hold when stakes differ by 18 orders of magnitude" {
 }
 
 test "with complete registers, a share that's never rounded is known exactly" {
-  _ = complete_group(u64(each(0..2000))).trace_checked(each(Order.all))
+  group = complete_group(u64(each(0..2000)))
+  _ = Group { ..group, parent: each(group.parent, none) }.trace_checked(each(Order.all))
+}
+
+fn Group.has_exact_share_beside_rounding(self) -> Bool {
+  [.., last] = @steps(:largest_first) else never
+  report = last.trace.report(0)
+  report.rounding > 0 and findings_in(report).any(finding => {
+    finding.bounds.lower > 0 and @must_be_exact(last.fetched, number_of(finding.holder.id()))
+  })
 }
 
 test "those groups often have such a share, while others are rounded" {
   var found = 0
   for seed in 0..200 {
     group = complete_group(u64(seed))
-    [.., last] = group.steps(:largest_first) else never
-    report = last.trace.report(0)
-    has_one = findings_in(report).any(finding => {
-      finding.bounds.lower > 0 and group.must_be_exact(last.fetched, number_of(finding.holder.id()))
-    })
-
-    if has_one and report.rounding > 0 { found += 1 }
+    if [group, Group { ..group, parent: none }].any(
+      asked => asked.has_exact_share_beside_rounding()
+    ) {
+      found += 1
+    }
   }
 
   expect found >= 20
@@ -265,7 +274,9 @@ fn verdicts(trace: Trace) -> List<Verdict> {
 
 // Whether some answers would change a verdict. The most that they can do for a holder is to give it
 // every waiting company, and the most against it is to give them all to others.
-fn could_change(trace: Trace) -> Bool {
+fn Group.could_change(self, step: Step) -> Bool {
+  waiting = @favorites.filter(company => @is_waiting(step.fetched, company))
+  trace = step.trace
   report = trace.report(0)
   var answers: List<Answer> = [:ownerless]
   for holder in findings_in(report).map(finding => finding.holder) + [party(stranger)] {
@@ -274,17 +285,21 @@ fn could_change(trace: Trace) -> Bool {
 
   answers.any(answer => {
     var later = copy trace
-    while later.next_lookup() is some(lookup) { later.record(lookup.company, answer) }
+    for company in waiting { later.record("{company}", answer) }
     verdicts(later) != verdicts(trace)
   })
 }
 
-fn expect_settled_in_time(steps: [Step]) {
-  for step in steps {
-    expect step.trace.is_settled() == not could_change(step.trace)
+fn Group.expect_settled_in_time(self, order: Order) {
+  steps = @steps(order)
+  for step in steps { expect step.trace.is_settled() == not @could_change(step) }
+
+  settled = steps.find_where(step => step.trace.is_settled()) else {
+    // It can only end unsettled for want of a company whose share is too small to be asked for.
+    expect @favorites.any(company => @is_waiting(steps[steps.size - 1].fetched, company))
+    return
   }
 
-  settled = steps.find_where(step => step.trace.is_settled()) else panic("it ends up settled")
   for later in steps[settled..] {
     expect later.trace.is_settled() and verdicts(later.trace) == verdicts(steps[settled].trace)
   }
@@ -292,21 +307,33 @@ fn expect_settled_in_time(steps: [Step]) {
 
 test "a question is settled just when no answers could change its verdicts" {
   group = random_group(u64(each(0..2000)), most_shares: each(20, whole))
-  expect_settled_in_time(group.steps(each(Order.all)))
+  group.expect_settled_in_time(each(Order.all))
 }
 
-test "that holds when the waiting share could only just reach the threshold" {
-  group = random_group(u64(each(0..200)), most_shares: each(20, whole))
+test "that holds when what's waiting or rounded could only just reach the threshold" {
+  seed = u64(each(0..200))
+  group = each(
+    random_group(seed, most_shares: 20),
+    random_group(seed, most_shares: whole),
+    complete_group(seed),
+  )
+  var edges = Set<Int>()
   for step in group.steps(:largest_first) {
     report = step.trace.report(0)
     waiting = report.gaps.sum(gap => if gap.reason == :not_looked_up { gap.share } else { 0 })
     for bounds in findings_in(report).map(finding => finding.bounds) + [report.unseen_bounds] {
-      for edge in [bounds.lower + waiting, bounds.upper - waiting] {
-        for numerator in max(edge - 1, 0)..=edge {
-          close = Group { ..group, threshold: Threshold { numerator, denominator: whole } }
-          expect_settled_in_time(close.steps(:largest_first))
-        }
-      }
+      edges.extend([
+        bounds.lower + waiting,
+        bounds.upper - waiting,
+        bounds.upper - waiting - report.rounding,
+      ])
+    }
+  }
+
+  for edge in edges {
+    for numerator in max(edge - 1, 0)..=edge {
+      close = Group { ..group, threshold: Threshold { numerator, denominator: whole } }
+      close.expect_settled_in_time(:largest_first)
     }
   }
 }

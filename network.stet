@@ -23,8 +23,11 @@ pub type Network {
   // The nodes that have routes, each before those that it sends to.
   order: List<Size>,
   pub readonly flow: Flow,
+  // Marks the nodes that rounding has left short, and all who are known to own any part of them.
+  pub readonly is_owed: List<Bool>,
 }
-  claim business < @owners.size and @owners.size == @routes.size == @flow.amounts.size
+  claim business < @owners.size
+    and @owners.size == @routes.size == @flow.amounts.size == @is_owed.size
   // Nothing is left behind at a node that has a route.
   claim every node, route in @routes {
     route is none or (@flow.amounts[node] == 0 and @owners[node] is not none and @order.has(node))
@@ -98,7 +101,13 @@ pub fn Network.new() -> Network {
     and result.flow.amounts == [whole]
     and not result.passes_on(business)
 
-  Network { owners: [none], routes: [none], order: [], flow: Flow.starting_at(business, 1) }
+  Network {
+    owners: [none],
+    routes: [none],
+    order: [],
+    flow: Flow.starting_at(business, 1),
+    is_owed: [false],
+  }
 }
 
 pub fn Network.add_node(edit self) -> Size {
@@ -109,6 +118,7 @@ pub fn Network.add_node(edit self) -> Size {
   @owners.push(none)
   @routes.push(none)
   @flow.add_node()
+  @is_owed.push(false)
   @routes.size - 1
 }
 
@@ -152,6 +162,10 @@ pub fn Network.connect(edit self, company: Size, owners: Split, pooled: Split) -
   }
 
   @owners[company] = owners
+  if @is_owed[company] {
+    mark_upward(@owners, owners.stakes.map(stake => stake.owner), edit @is_owed)
+  }
+
   leads_back = @leading_back(company)
   proof both_parts_go_one_way(@routes, @order, leads_back)
   below = @order.filter(node => leads_back[node])
@@ -161,7 +175,26 @@ pub fn Network.connect(edit self, company: Size, owners: Split, pooled: Split) -
   onward = [company] + @order.filter(node => not leads_back[node])
   @order = below + onward
   push_along(@routes, onward, edit @flow)
+  for node, is_short in @flow.is_short {
+    if is_short and not @is_owed[node] { mark_upward(@owners, [node], edit @is_owed) }
+  }
+
   :passed_on
+}
+
+// Marks these nodes and all that's above them. It needn't go past a node that's already marked.
+fn mark_upward(owners: [Split?], take pending: List<Size>, edit marks: [Bool]) {
+  proved require marks.size == owners.size and stays_within(owners)
+  proved require every node in pending { node < marks.size }
+
+  while pending.pop() is some(node) {
+    decreases (marks.count(is_marked => not is_marked), pending.size)
+
+    if marks[node] { continue }
+
+    marks[node] = true
+    if owners[node] is some(split) { pending.append(split.stakes.map(stake => stake.owner)) }
+  }
 }
 
 // Returns where the company's shares go once they've left every loop that leads back to it.

@@ -128,7 +128,7 @@ export fn Trace.report(self, max_chains: Size = 3) -> Report {
 
   holders.sort_by(finding => -finding.bounds.lower)
   gaps.sort_by(gap => -gap.share)
-  unseen_bounds = totals.unseen_bounds()
+  unseen_bounds = @bounds_of(@nodes.size, totals)
   proof bounds_enclose(self, unseen_bounds, @nodes.size)
   Report {
     parent,
@@ -145,7 +145,8 @@ export fn Trace.report(self, max_chains: Size = 3) -> Report {
 
 // Whether more lookups would be wasted on the question, because they couldn't change the parent's
 // verdict, or any ultimate holder's if no parent was named. The verdict may be `undecided`, if too
-// much is missing. More lookups may still tighten the bounds.
+// much is missing. More lookups may still tighten the bounds. It can be false with no next lookup,
+// if a verdict hangs on a company whose share is too small to be asked for.
 export fn Trace.is_settled(self) -> Bool {
   // **No wasted lookups.** It goes on just while enough is waiting to decide such a verdict.
   claim result
@@ -164,7 +165,7 @@ export fn Trace.is_settled(self) -> Bool {
 
   totals = @totals()
   if @nodes.find_where(node => node.role == :parent) is some(parent) {
-    return not @question.threshold.could_decide(@bounds_of(parent, totals), totals.waiting)
+    return not @could_decide(parent, totals)
   }
 
   for at, node in @nodes {
@@ -172,17 +173,14 @@ export fn Trace.is_settled(self) -> Bool {
       @nodes[earlier].role != :ultimate or not @hangs_on_lookups(earlier)
     }
 
-    if node.role == :ultimate
-        and @question.threshold.could_decide(@bounds_of(at, totals), totals.waiting) {
-      return false
-    }
+    if node.role == :ultimate and @could_decide(at, totals) { return false }
   }
 
-  not @question.threshold.could_decide(totals.unseen_bounds(), totals.waiting)
+  not @could_decide(@nodes.size, totals)
 }
 
 fn Trace.finding(self, holder: Size, totals: Totals, chains: Chains) -> Finding {
-  proved require totals.ultimate == @ultimate_total() and chains.node_count() == @nodes.size
+  proved require @has_totals(totals) and chains.node_count() == @nodes.size
   proved require holder < @nodes.size and @nodes[holder].role is :ultimate | :parent
   claim @is_right(result, @nodes[holder].role)
   claim result.holder == @nodes[holder].party and result.bounds.lower == @amount_at(holder)
@@ -200,31 +198,62 @@ fn Trace.finding(self, holder: Size, totals: Totals, chains: Chains) -> Finding 
   }
 }
 
-// A holder owns what has reached it, and may own all that hasn't reached another ultimate holder.
+// A holder owns what has reached it, and may own all that hasn't reached another ultimate holder,
+// apart from rounding that can't be theirs. One who hasn't been found comes after the last node.
 fn Trace.bounds_of(self, holder: Size, totals: Totals) -> Bounds {
-  proved require holder < @nodes.size and totals.ultimate == @ultimate_total()
+  proved require @is_holder(holder) and @has_totals(totals)
+  claim @has_bounds(holder, result)
 
-  claim if @nodes[holder].role is :ultimate | :parent { @has_bounds(holder, result) }
-
-  proof holders_fit(self, holder, @nodes.size)
-  lower = @amount_at(holder)
-  with_others = if @nodes[holder].role == :ultimate {
+  lower = @network.flow.amounts.get(holder) else 0
+  with_others = if @nodes.get(holder)?.role == :ultimate {
     totals.ultimate - lower
   } else {
     totals.ultimate
   }
 
-  Bounds { lower, upper: whole - with_others }
+  // While any company is waiting, its answer could still give the holder a part in the rounding.
+  ruled_out = if totals.is_finished { @others_rounding(holder, totals) } else { 0 }
+  Bounds { lower, upper: whole - with_others - ruled_out }
+}
+
+// Returns the rounding if the answers so far give the holder no part in it, and otherwise nothing.
+fn Trace.others_rounding(self, holder: Size, totals: Totals) -> Share {
+  proved require @has_totals(totals)
+  claim result == @unowed_rounding(holder)
+
+  may_be_owed = totals.is_anybody_owed or @network.is_owed.get(holder) == true
+  if may_be_owed { 0 } else { @network.flow.rounding }
+}
+
+fn Trace.could_decide(self, holder: Size, totals: Totals) -> Bool {
+  proved require @is_holder(holder) and @has_totals(totals)
+  claim result == @hangs_on_lookups(holder)
+
+  fall = totals.waiting + if totals.is_finished { 0 } else { @others_rounding(holder, totals) }
+  @question.threshold.could_decide(@bounds_of(holder, totals), rise: totals.waiting, fall)
 }
 
 // How much of the business is with each kind of node. Lookups can only move what's waiting.
-data Totals { ultimate: Share = 0, parent: Share = 0, waiting: Share = 0, stuck: Share = 0 }
+data Totals {
+  ultimate: Share = 0,
+  parent: Share = 0,
+  waiting: Share = 0,
+  stuck: Share = 0,
+  // No company is waiting, not even one whose share rounds to nothing.
+  is_finished: Bool = true,
+  // Rounding is owed to the parent, or to a gap that no lookup can fill. Anybody may own those.
+  is_anybody_owed: Bool = false,
+}
 
-fn Totals.unseen_bounds(self) -> Bounds { Bounds { lower: 0, upper: whole - @ultimate } }
+spec fn Trace.has_totals(self, totals: Totals) -> Bool {
+  totals.ultimate == @ultimate_total()
+    and totals.waiting == @waiting_total() <= whole - @network.flow.rounding
+    and totals.is_finished == @is_finished()
+    and totals.is_anybody_owed == any at in 0..@nodes.size { @owes_anybody_at(at) }
+}
 
 fn Trace.totals(self) -> Totals {
-  claim result.ultimate == @ultimate_total() and result.parent == @parent_amount()
-  claim result.waiting == @waiting_total()
+  claim @has_totals(result) and result.parent == @parent_amount()
   claim result.ultimate + result.parent + result.waiting + result.stuck
     == @network.flow.amounts.sum()
 
@@ -235,9 +264,18 @@ fn Trace.totals(self) -> Totals {
 
     match @nodes[at].role {
       :ultimate => totals.ultimate += share
-      :parent => totals.parent += share
-      :unresolved(:not_looked_up) => totals.waiting += share
-      :unresolved(_) => totals.stuck += share
+      :parent => {
+        totals.parent += share
+        if @network.is_owed[at] { totals.is_anybody_owed = true }
+      }
+      :unresolved(:not_looked_up) => {
+        totals.waiting += share
+        totals.is_finished = false
+      }
+      :unresolved(_) => {
+        totals.stuck += share
+        if @network.is_owed[at] { totals.is_anybody_owed = true }
+      }
       :passed_on | :pool => {}
     }
   }

@@ -126,6 +126,31 @@ test "half a unit that may be the parent's keeps it undecided" {
   expect trace.report().parent?.verdict == :undecided
 }
 
+test "a question isn't settled while a company too small to be asked for could decide it" {
+  var trace = shop_trace(parent: "Apex")
+  trace.record("Shop", owned_by([("Apex", 50), ("Mills", 50)]))
+  trace.record("Mills", owned_by([("ann", whole - 1), ("Freight", 1)], issued: whole))
+  expect trace.next_lookup() is none and not trace.is_settled()
+  trace.record("Freight", :ownerless)
+  expect trace.report().parent?.bounds == between(50, 50) and trace.is_settled()
+}
+
+test "a lookup is still wanted if only others' rounding is in its way" {
+  var trace = shop_trace(parent: "Apex")
+  trace.record("Shop", owned_by([("Apex", 3), ("ann", 2), ("Mills", 1)], issued: 6))
+  expect not trace.is_settled()
+  trace.record("Mills", owned_by([("bo", 100)]))
+  expect trace.report().parent?.verdict == :at_or_below
+}
+
+test "a holder whose own share is rounded on the way stays undecided" {
+  threshold = Threshold { numerator: 1, denominator: 4 }
+  var trace = Trace.new(Question { business: "Shop", parent: "Apex", threshold })
+  trace.record("Shop", owned_by([("Mills", 1), ("ann", 2)], issued: 3))
+  trace.record("Mills", owned_by([("Apex", 75), ("bo", 25)]))
+  expect trace.report().parent?.verdict == :undecided and trace.is_settled()
+}
+
 test "a parent whose id is spelled another way isn't listed" {
   var trace = shop_trace(parent: "Apex")
   trace.record("Shop", owned_by([("APEX", 80), ("ann", 20)]))

@@ -40,11 +40,12 @@ pub fn Threshold.verdict(self, bounds: Bounds) -> Verdict {
   if @is_exceeded_by(bounds.upper) { :undecided } else { :at_or_below }
 }
 
-// Whether the verdict could change if one of the bounds moved inward by up to `amount`.
-pub fn Threshold.could_decide(self, bounds: Bounds, amount: Share) -> Bool {
+// Whether the verdict could change if the lower bound rose, or the upper one fell, by up to so
+// much.
+pub fn Threshold.could_decide(self, bounds: Bounds, rise: Share, fall: Share) -> Bool {
   // If this says no, then no such tightening changes the verdict.
   claim result or every tighter: Bounds {
-    if 0 <= tighter.lower - bounds.lower <= amount and 0 <= bounds.upper - tighter.upper <= amount {
+    if 0 <= tighter.lower - bounds.lower <= rise and 0 <= bounds.upper - tighter.upper <= fall {
       @verdict(tighter) == @verdict(bounds)
     }
   }
@@ -52,11 +53,12 @@ pub fn Threshold.could_decide(self, bounds: Bounds, amount: Share) -> Bool {
   // It says yes just when moving one of them that far would give a verdict where there's none.
   claim result
     == (@verdict(bounds) == :undecided
-      and ((bounds.lower + amount) * @denominator > @numerator * whole
-        or (bounds.upper - amount) * @denominator <= @numerator * whole))
+      and ((bounds.lower + rise) * @denominator > @numerator * whole
+        or (bounds.upper - fall) * @denominator <= @numerator * whole))
 
   if @verdict(bounds) != :undecided { return false }
 
-  step = min(amount, bounds.upper - bounds.lower)
-  @is_exceeded_by(bounds.lower + step) or not @is_exceeded_by(bounds.upper - step)
+  width = bounds.upper - bounds.lower
+  @is_exceeded_by(bounds.lower + min(rise, width))
+    or not @is_exceeded_by(bounds.upper - min(fall, width))
 }

@@ -13,9 +13,9 @@ Ultimate holders
     7.5000% by Ann > Mills > Bakery
     7.5000% by Ann > Apex > Mills > Bakery
     6.6667% by Ann > Apex > Bakery
-  Trust: 22.5000% to 27.5001%, undecided
+  Trust: 22.5000% to 27.5000%, undecided
     18.0000% by Trust > Freight > Bakery
-  anyone else: 0.0000% to 5.0001%, at or below the threshold
+  anyone else: 0.0000% to 5.0000%, at or below the threshold
 Attributed 95.0000%, unresolved 5.0000%, rounding 0.0000%
   3.7500% at Nominees: not in the registry
   1.2500% at Bakery: holders missing from its register
