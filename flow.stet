@@ -44,6 +44,16 @@ pub spec fn Truth.share_of(self, amounts: [Int]) -> Int {
   range_list(0, amounts.size).sum(node => amounts[node] * @of(node))
 }
 
+// They own the whole of each marked node, where `all` is 100% in the truth's units.
+pub spec fn Truth.has_all_of(self, marks: [Bool], all: Int) -> Bool {
+  every node, is_marked in marks { @of(node) <= all and (not is_marked or @of(node) == all) }
+}
+
+// Every node that was marked still is.
+pub spec fn keeps_marks(earlier: [Bool], later: [Bool]) -> Bool {
+  earlier.size <= later.size and every node, is_marked in earlier { not is_marked or later[node] }
+}
+
 // Leaves out what a company holds of itself. That part would come back to be divided again and
 // again, and so ends up with the other owners, in proportion. Returns none if there are no others.
 pub fn Split.without(self, company: Size) -> Split? {
@@ -81,6 +91,11 @@ pub type Flow {
   claim @is_short.size == @amounts.size
   claim @amounts.sum() + @rounding == whole
 
+// What somebody is credited with if the rounding is all theirs.
+pub spec fn Flow.with_rounding(self, truth: Truth, all: Int) -> Int {
+  truth.share_of(@amounts) + @rounding * all
+}
+
 pub fn Flow.starting_at(node: Size, node_count: Size) -> Flow {
   require node < node_count
   claim every truth: Truth { truth.share_of(result.amounts) == whole * truth.of(node) }
@@ -114,6 +129,14 @@ pub fn Flow.push(edit self, company: Size, split: Split) {
     if truth.allows(company, split) { truth.share_of(@amounts) <= truth.share_of(old @amounts) }
   }
 
+  // Whoever owns all of the nodes that are short owns all of the rounding.
+  claim keeps_marks(old @is_short, @is_short)
+  claim every truth: Truth, all: Int {
+    if truth.allows(company, split) and truth.has_all_of(@is_short, all) {
+      @with_rounding(truth, all) <= (old self).with_rounding(truth, all)
+    }
+  }
+
   // Nothing says which owners lost what the split leaves out, so it's the company's own loss.
   if split.stakes.sum(stake => stake.weight) < split.total { @is_short[company] = true }
 
@@ -121,6 +144,7 @@ pub fn Flow.push(edit self, company: Size, split: Split) {
   @amounts[company] = 0
   @rounding += amount
   spec emptied = @amounts
+  spec start = self
   prove every truth: Truth {
     truth.share_of(emptied) == truth.share_of(old @amounts) - amount * truth.of(company)
   } by {
@@ -138,7 +162,14 @@ pub fn Flow.push(edit self, company: Size, split: Split) {
         <= amount * truth.through(split.stakes[..at])
     }
 
-    spec before = @amounts
+    // Everybody else has been given all that their stakes so far come to.
+    invariant keeps_marks(start.is_short, @is_short) and every truth: Truth, all: Int {
+      if truth.has_all_of(@is_short, all) {
+        others_are_paid(truth, all, split, at, amount, @paid_since(start, truth, all))
+      }
+    }
+
+    spec before = self
     part = portion(amount, stake.weight, split.total)
     proof parts_fit(old @rounding + amount - @rounding, part, amount, split, at)
     @rounding -= part
@@ -151,8 +182,26 @@ pub fn Flow.push(edit self, company: Size, split: Split) {
       (truth.share_of(@amounts) - truth.share_of(emptied)) * split.total
         <= amount * truth.through(split.stakes[..at + 1])
     } by {
-      one_part_is_fair(truth, before, @amounts, split, at, amount)
+      one_part_is_fair(truth, before.amounts, @amounts, split, at, amount)
     }
+
+    prove every truth: Truth, all: Int {
+      if truth.has_all_of(@is_short, all) {
+        others_are_paid(truth, all, split, at + 1, amount, @paid_since(start, truth, all))
+      }
+    } by {
+      prove truth.has_all_of(before.is_short, all)
+      one_amount_changes(truth, before.amounts, @amounts, stake.owner)
+      one_part_is_paid(truth, all, split, at, amount, before.paid_since(start, truth, all), part)
+    }
+  }
+
+  prove every truth: Truth, all: Int {
+    if truth.allows(company, split) and truth.has_all_of(@is_short, all) {
+      @with_rounding(truth, all) <= (old self).with_rounding(truth, all)
+    }
+  } by {
+    all_parts_are_paid(truth, all, split, company, amount, @paid_since(start, truth, all))
   }
 
   prove every truth: Truth {

@@ -9,7 +9,7 @@
 
 part proofs/network
 
-import ./flow { Flow, Split, Truth }
+import ./flow { Flow, Split, Truth, keeps_marks }
 import ./shares { whole }
 
 // The node where the whole starts.
@@ -47,6 +47,26 @@ pub type Network {
       fits(truth, @routes) and truth.share_of(@flow.amounts) <= whole * truth.of(business)
     }
   }
+
+  // Nor does it if the rounding is credited to somebody who owns all of the nodes that are short.
+  claim every truth: Truth, all: Int {
+    if solves(truth, @owners) and truth.has_all_of(@flow.is_short, all) {
+      @flow.with_rounding(truth, all) <= whole * truth.of(business)
+    }
+  }
+
+  claim keeps_marks(@flow.is_short, @is_owed) and is_closed(@is_owed, @owners)
+
+// The marks include every known owner of each marked node.
+pub spec fn is_closed(marks: [Bool], owners: [Split?]) -> Bool {
+  every node, known in owners {
+    if marks.get(node) == true and known is some(split) { are_marked(marks, split) }
+  }
+}
+
+pub spec fn are_marked(marks: [Bool], split: Split) -> Bool {
+  every stake in split.stakes { marks.get(stake.owner) == true }
+}
 
 pub spec fn solves(truth: Truth, splits: [Split?]) -> Bool {
   every node, known in splits {
@@ -113,6 +133,7 @@ pub fn Network.new() -> Network {
 pub fn Network.add_node(edit self) -> Size {
   claim result == old @owners.size and @owners == old @owners + [none]
   claim @flow.amounts == old @flow.amounts + [0] and @flow.rounding == old @flow.rounding
+  claim @is_owed == old @is_owed + [false]
   claim every node: Int { @passes_on(node) == (old self).passes_on(node) }
 
   @owners.push(none)
@@ -128,6 +149,7 @@ pub fn Network.add_pool(edit self, members: Split) -> Size {
     and every stake in members.stakes { stake.owner < @owners.size }
   claim result == old @owners.size and @owners == old @owners + [members]
   claim @flow.amounts == old @flow.amounts + [0] and @flow.rounding == old @flow.rounding
+  claim @is_owed == old @is_owed + [false]
   claim every node: Int {
     @passes_on(node) == (node == result or (old self).passes_on(node))
   }
@@ -156,7 +178,7 @@ pub fn Network.connect(edit self, company: Size, owners: Split, pooled: Split) -
   }
 
   // A node that keeps what reaches it never loses any, and nor does rounding.
-  claim @flow.rounding >= old @flow.rounding
+  claim @flow.rounding >= old @flow.rounding and keeps_marks(old @is_owed, @is_owed)
   claim every node, amount in @flow.amounts {
     @passes_on(node) or amount >= (old @flow.amounts)[node]
   }
@@ -176,6 +198,9 @@ pub fn Network.connect(edit self, company: Size, owners: Split, pooled: Split) -
   @order = below + onward
   push_along(@routes, onward, edit @flow)
   for node, is_short in @flow.is_short {
+    invariant keeps_marks(old @is_owed, @is_owed) and is_closed(@is_owed, @owners)
+    invariant every earlier in 0..node { not @flow.is_short[earlier] or @is_owed[earlier] }
+
     if is_short and not @is_owed[node] { mark_upward(@owners, [node], edit @is_owed) }
   }
 
@@ -186,14 +211,28 @@ pub fn Network.connect(edit self, company: Size, owners: Split, pooled: Split) -
 fn mark_upward(owners: [Split?], take pending: List<Size>, edit marks: [Bool]) {
   proved require marks.size == owners.size and stays_within(owners)
   proved require every node in pending { node < marks.size }
+  proved require is_closed_but_for(marks, owners, pending)
+  claim keeps_marks(old marks, marks) and is_closed(marks, owners)
+  claim every node in old pending { marks[node] }
 
   while pending.pop() is some(node) {
+    invariant keeps_marks(old marks, marks) and is_closed_but_for(marks, owners, pending)
+    invariant every each in pending { each < marks.size }
+    invariant every each in old pending { marks[each] or pending.has(each) }
     decreases (marks.count(is_marked => not is_marked), pending.size)
 
     if marks[node] { continue }
 
     marks[node] = true
     if owners[node] is some(split) { pending.append(split.stakes.map(stake => stake.owner)) }
+  }
+}
+
+spec fn is_closed_but_for(marks: [Bool], owners: [Split?], pending: [Size]) -> Bool {
+  every node, known in owners {
+    if marks.get(node) == true and known is some(split) {
+      every stake in split.stakes { marks.get(stake.owner) == true or pending.has(stake.owner) }
+    }
   }
 }
 
@@ -281,6 +320,13 @@ fn push_along(routes: [Split?], nodes: [Size], edit flow: Flow) {
   claim every truth: Truth {
     if fits(truth, routes) {
       truth.share_of(flow.amounts) <= truth.share_of(old flow.amounts)
+    }
+  }
+
+  claim keeps_marks(old flow.is_short, flow.is_short)
+  claim every truth: Truth, all: Int {
+    if fits(truth, routes) and truth.has_all_of(flow.is_short, all) {
+      flow.with_rounding(truth, all) <= (old flow).with_rounding(truth, all)
     }
   }
 

@@ -62,3 +62,70 @@ proof fn parts_fit(given: Int, part: Int, amount: Int, split: Split, at: Int) {
   claim (given + part) * split.total <= amount * split.stakes[..at + 1].sum(stake => stake.weight)
   claim given + part <= amount
 }
+
+// What has been taken out of the rounding since the earlier flow, and credited to everybody else.
+spec fn Flow.paid_since(self, earlier: Flow, truth: Truth, all: Int) -> Int {
+  earlier.with_rounding(truth, all) - @with_rounding(truth, all)
+}
+
+// `paid` is what everybody else owns of the first `count` parts. It's all that their stakes come
+// to.
+spec fn others_are_paid(
+  truth: Truth,
+  all: Int,
+  split: Split,
+  count: Int,
+  amount: Int,
+  paid: Int,
+) -> Bool {
+  opaque
+
+  0 <= count <= split.stakes.size
+    and paid >= 0
+    and paid * split.total
+      >= amount * (
+        split.stakes[..count].sum(stake => stake.weight) * all
+          - truth.through(split.stakes[..count])
+      )
+}
+
+// Either a part is exact, or else nobody else has any of its owner.
+proof fn one_part_is_paid(
+  truth: Truth,
+  all: Int,
+  split: Split,
+  at: Int,
+  amount: Int,
+  paid: Int,
+  part: Int,
+) {
+  require 0 <= at < split.stakes.size, part >= 0
+  require others_are_paid(truth, all, split, at, amount, paid)
+
+  spec stake = split.stakes[at]
+
+  require truth.of(stake.owner) <= all
+  require truth.of(stake.owner) == all or part * split.total == amount * stake.weight
+
+  claim others_are_paid(
+    truth,
+    all,
+    split,
+    at + 1,
+    amount,
+    paid + part * (all - truth.of(stake.owner)),
+  )
+}
+
+proof fn all_parts_are_paid(
+  truth: Truth,
+  all: Int,
+  split: Split,
+  company: Int,
+  amount: Int,
+  paid: Int,
+) {
+  require amount >= 0, others_are_paid(truth, all, split, split.stakes.size, amount, paid)
+  require truth.allows(company, split), split.is_complete() or truth.of(company) == all
+  claim paid >= amount * (all - truth.of(company))
+}
