@@ -58,7 +58,8 @@ pub spec fn keeps_marks(earlier: [Bool], later: [Bool]) -> Bool {
 // again, and so ends up with the other owners, in proportion. Returns none if there are no others.
 pub fn Split.without(self, company: Size) -> Split? {
   claim if result is some(others) {
-    every stake in others.stakes { stake.owner != company and @sends_to(stake.owner) }
+    not others.stakes.is_empty()
+      and every stake in others.stakes { stake.owner != company and @sends_to(stake.owner) }
   }
 
   claim if result is some(others) {

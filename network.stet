@@ -7,9 +7,9 @@
 // A route lists every exit, so each loop through a company would copy its whole register. A pool
 // is a node that stands for many owners who can't be in a loop, and makes them a single exit.
 
-part proofs/network
+part proofs/network, proofs/owed
 
-import ./flow { Flow, Split, Truth, keeps_marks }
+import ./flow { Flow, Split, Stake, Truth, keeps_marks }
 import ./shares { whole }
 
 // The node where the whole starts.
@@ -56,6 +56,14 @@ pub type Network {
   }
 
   claim keeps_marks(@flow.is_short, @is_owed) and is_closed(@is_owed, @owners)
+  // Every route leads somewhere, and only where the known owners do.
+  claim every known in @routes {
+    if known is some(route) { not route.stakes.is_empty() }
+  }
+
+  claim every marks: List<Bool> {
+    if is_closed(marks, @owners) { routes_stay_inside(marks, @routes) }
+  }
 
 // The marks include every known owner of each marked node.
 pub spec fn is_closed(marks: [Bool], owners: [Split?]) -> Bool {
@@ -111,6 +119,9 @@ pub spec fn Network.passes_on(self, node: Int) -> Bool {
 pub spec fn Network.stands_for(self, pooled: Split, owners: Split) -> Bool {
   pooled.total == owners.total
     and (every stake in pooled.stakes { stake.owner < @owners.size })
+    and (every marks: List<Bool> {
+      if are_marked(marks, owners) { ends_inside(marks, @routes, pooled) }
+    })
     and every truth: Truth {
       if solves(truth, @owners) { truth.through(pooled.stakes) == truth.through(owners.stakes) }
     }
@@ -148,6 +159,7 @@ pub fn Network.add_pool(edit self, members: Split) -> Size {
   proved require members.is_complete()
     and every stake in members.stakes { stake.owner < @owners.size }
   claim result == old @owners.size and @owners == old @owners + [members]
+  claim @routes == old @routes + [members]
   claim @flow.amounts == old @flow.amounts + [0] and @flow.rounding == old @flow.rounding
   claim @is_owed == old @is_owed + [false]
   claim every node: Int {
@@ -262,6 +274,14 @@ fn Network.route_around_loops(
     }
   }
 
+  claim if result is some(route) {
+    not route.stakes.is_empty() and every marks: List<Bool> {
+      if routes_stay_inside(marks, @routes) and ends_inside(marks, @routes, owners) {
+        ends_inside(marks, @routes, route)
+      }
+    }
+  }
+
   others = try owners.without(company)
   if not others.stakes.any(stake => leads_back[stake.owner]) { return others }
 
@@ -327,6 +347,12 @@ fn push_along(routes: [Split?], nodes: [Size], edit flow: Flow) {
   claim every truth: Truth, all: Int {
     if fits(truth, routes) and truth.has_all_of(flow.is_short, all) {
       flow.with_rounding(truth, all) <= (old flow).with_rounding(truth, all)
+    }
+  }
+
+  claim every marks: List<Bool> {
+    if routes_stay_inside(marks, routes) and is_all_inside(marks, routes, old flow) {
+      is_all_inside(marks, routes, flow)
     }
   }
 
