@@ -78,18 +78,19 @@ For any registers, recorded in any order:
 - A report's attributed, unresolved and rounding shares add up to exactly the whole. The attributed share is the sum of the listed lower bounds, and the unresolved share is the sum of the listed gaps.
 - A report has a parent just if the question named one, and it's that company. It lists each ultimate holder that has been met, once, and each gap that holds a share.
 - A report calls the parent listed exactly when a recorded register names that company, and listed only as a person exactly when none does but one names a person with its id.
-- Each holder's true share is within its bounds, loops included, whoever turns out to hold the shares that are missing or not yet looked up. That covers the parent, and ultimate holders who haven't been found. A true share is one that solves the ownership equations of the registers that add up, which are taken to be correct. Those equations have a solution however the gaps are filled.
+- Each holder's true share is within its bounds, loops included, whoever turns out to hold the shares that are missing or not yet looked up. That covers the parent, ultimate holders who haven't been found, and bounds that leave the rounding out. A true share is one that solves the ownership equations of the registers that add up, which are taken to be correct. Those equations have a solution however the gaps are filled.
 - Bounds never widen. A holder who has just been found is within the earlier bounds for unseen holders.
 - A holder is declared above the threshold, or at or below it, exactly when both bounds agree.
-- Once `is_settled` is true, no answers change the parent's verdict, or any holder's if no parent was named. It's false just when one of those is undecided, and moving one of its bounds by the whole waiting share would decide it.
+- Once `is_settled` is true, no answers change the parent's verdict, or any holder's if no parent was named. It's false just when one of those is undecided, and would be decided if its lower bound rose by the whole waiting share, or its upper bound fell by that and any rounding that the trace could still rule out.
 - Once a company's answer is recorded, that trace never asks for the company again, and refuses a second answer.
 - Shares that a register leaves out become a gap, which never shrinks or turns into a holder.
 - Each new company in a register that adds up waits for a lookup. Of those that are waiting, the next is one that holds the largest share so far.
 - No call panics, so no index or overflow can close a trace, and `record` and `report` always come to an end. That leaves out running out of memory.
 
 ## What's only tested
-Every step of 5,000 generated groups is compared with exact arithmetic, both in the order of `next_lookup` and in a shuffled one. Their registers include some that can't be true, and some with lines of no shares.
+Every step of 7,000 generated groups is compared with exact arithmetic, both in the order of `next_lookup` and in a shuffled one. Their registers include some that can't be true, and some with lines of no shares.
 - That the bounds are tight: each holder and waiting company has all the share that leads to it, apart from rounding, and with ordinary stakes little is lost to that.
+- That rounding is left out when it should be, so that both bounds are the exact share under the four conditions above.
 - That a real group's ownership, worked out separately, is one of the solutions that the proof covers. This uses 600 groups with small stakes.
 - That when `is_settled` is false, some real answers do change a verdict.
 - That a report's holders and gaps come largest first, and that unlisted shares are reported under the right company.

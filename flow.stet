@@ -44,7 +44,10 @@ pub spec fn Truth.share_of(self, amounts: [Int]) -> Int {
   range_list(0, amounts.size).sum(node => amounts[node] * @of(node))
 }
 
-// They own the whole of each marked node, where `all` is 100% in the truth's units.
+// 100% in a truth's units. A claim about every Int would only cover those that fit in 64 bits.
+pub spec data Scale { all: Int }
+
+// They own all of each marked node, and no more than all of any.
 pub spec fn Truth.has_all_of(self, marks: [Bool], all: Int) -> Bool {
   every node, is_marked in marks { @of(node) <= all and (not is_marked or @of(node) == all) }
 }
@@ -132,9 +135,9 @@ pub fn Flow.push(edit self, company: Size, split: Split) {
 
   // Whoever owns all of the nodes that are short owns all of the rounding.
   claim keeps_marks(old @is_short, @is_short)
-  claim every truth: Truth, all: Int {
-    if truth.allows(company, split) and truth.has_all_of(@is_short, all) {
-      @with_rounding(truth, all) <= (old self).with_rounding(truth, all)
+  claim every truth: Truth, scale: Scale {
+    if truth.allows(company, split) and truth.has_all_of(@is_short, scale.all) {
+      @with_rounding(truth, scale.all) <= (old self).with_rounding(truth, scale.all)
     }
   }
 
@@ -164,9 +167,9 @@ pub fn Flow.push(edit self, company: Size, split: Split) {
     }
 
     // Everybody else has been given all that their stakes so far come to.
-    invariant keeps_marks(start.is_short, @is_short) and every truth: Truth, all: Int {
-      if truth.has_all_of(@is_short, all) {
-        others_are_paid(truth, all, split, at, amount, @paid_since(start, truth, all))
+    invariant keeps_marks(start.is_short, @is_short) and every truth: Truth, scale: Scale {
+      if truth.has_all_of(@is_short, scale.all) {
+        others_are_paid(truth, scale.all, split, at, amount, @paid_since(start, truth, scale.all))
       }
     }
 
@@ -186,23 +189,45 @@ pub fn Flow.push(edit self, company: Size, split: Split) {
       one_part_is_fair(truth, before.amounts, @amounts, split, at, amount)
     }
 
-    prove every truth: Truth, all: Int {
-      if truth.has_all_of(@is_short, all) {
-        others_are_paid(truth, all, split, at + 1, amount, @paid_since(start, truth, all))
+    prove every truth: Truth, scale: Scale {
+      if truth.has_all_of(@is_short, scale.all) {
+        others_are_paid(
+          truth,
+          scale.all,
+          split,
+          at + 1,
+          amount,
+          @paid_since(start, truth, scale.all),
+        )
       }
     } by {
-      prove truth.has_all_of(before.is_short, all)
+      prove truth.has_all_of(before.is_short, scale.all)
       one_amount_changes(truth, before.amounts, @amounts, stake.owner)
-      one_part_is_paid(truth, all, split, at, amount, before.paid_since(start, truth, all), part)
+      one_part_is_paid(
+        truth,
+        scale.all,
+        split,
+        at,
+        amount,
+        before.paid_since(start, truth, scale.all),
+        part,
+      )
     }
   }
 
-  prove every truth: Truth, all: Int {
-    if truth.allows(company, split) and truth.has_all_of(@is_short, all) {
-      @with_rounding(truth, all) <= (old self).with_rounding(truth, all)
+  prove every truth: Truth, scale: Scale {
+    if truth.allows(company, split) and truth.has_all_of(@is_short, scale.all) {
+      @with_rounding(truth, scale.all) <= (old self).with_rounding(truth, scale.all)
     }
   } by {
-    all_parts_are_paid(truth, all, split, company, amount, @paid_since(start, truth, all))
+    all_parts_are_paid(
+      truth,
+      scale.all,
+      split,
+      company,
+      amount,
+      @paid_since(start, truth, scale.all),
+    )
   }
 
   prove every truth: Truth {

@@ -9,7 +9,7 @@ must not panic
 part report, meaning, proofs/bounds, proofs/later, proofs/possible
 
 import ./chains { Chains }
-import ./flow { Split, Stake, Truth }
+import ./flow { Scale, Split, Stake, Truth, keeps_marks }
 import ./network { Network }
 import ./registry { Answer, Holding, Listing, Party, Register, Tally, listing_in }
 import ./shares { Bounds, Share, Threshold, Verdict, whole }
@@ -90,11 +90,14 @@ spec fn Trace.share_at(self, company: Str) -> Int {
   if @node_of.get(:company(company)) is some(at) { @network.flow.amounts[at] } else { 0 }
 }
 
-// Since the earlier trace, nothing has moved but shares that were waiting for a lookup.
+// Since the earlier trace, nothing has moved but shares that were waiting for a lookup, and whoever
+// was owed rounding still is. If no company was waiting, nothing has changed at all.
 spec fn Trace.comes_after(self, earlier: Trace) -> Bool {
   @question == earlier.question
     and @nodes.size >= earlier.nodes.size
     and @network.flow.rounding >= earlier.network.flow.rounding
+    and keeps_marks(earlier.network.is_owed, @network.is_owed)
+    and (not earlier.is_finished() or identical(self, earlier))
     and every at, node in earlier.nodes {
       node.role == :unresolved(:not_looked_up)
         or (@nodes[at] == node and @network.flow.amounts[at] >= earlier.network.flow.amounts[at])
@@ -385,6 +388,7 @@ spec fn Trace.extends(self, earlier: Trace) -> Bool {
     and earlier.nodes.is_prefix_of(@nodes)
     and earlier.network.flow.amounts.is_prefix_of(@network.flow.amounts)
     and @network.flow.rounding == earlier.network.flow.rounding
+    and earlier.network.is_owed.is_prefix_of(@network.is_owed)
     and every party, at in earlier.node_of { @node_of.get(party) == at }
 }
 

@@ -9,7 +9,7 @@
 
 part proofs/network, proofs/owed
 
-import ./flow { Flow, Split, Stake, Truth, keeps_marks }
+import ./flow { Flow, Scale, Split, Stake, Truth, keeps_marks }
 import ./shares { whole }
 
 // The node where the whole starts.
@@ -49,9 +49,9 @@ pub type Network {
   }
 
   // Nor does it if the rounding is credited to somebody who owns all of the nodes that are short.
-  claim every truth: Truth, all: Int {
-    if solves(truth, @owners) and truth.has_all_of(@flow.is_short, all) {
-      @flow.with_rounding(truth, all) <= whole * truth.of(business)
+  claim every truth: Truth, scale: Scale {
+    if solves(truth, @owners) and truth.has_all_of(@flow.is_short, scale.all) {
+      @flow.with_rounding(truth, scale.all) <= whole * truth.of(business)
     }
   }
 
@@ -115,7 +115,8 @@ pub spec fn Network.passes_on(self, node: Int) -> Bool {
   0 <= node < @routes.size and @routes[node] is not none
 }
 
-// Everybody owns as much through the one split as through the other.
+// Everybody owns as much through the one split as through the other, and both lead to the same
+// nodes.
 pub spec fn Network.stands_for(self, pooled: Split, owners: Split) -> Bool {
   pooled.total == owners.total
     and (every stake in pooled.stakes { stake.owner < @owners.size })
@@ -203,10 +204,10 @@ pub fn Network.connect(edit self, company: Size, owners: Split, pooled: Split) -
   leads_back = @leading_back(company)
   proof both_parts_go_one_way(@routes, @order, leads_back)
   below = @order.filter(node => leads_back[node])
+  onward = [company] + @order.filter(node => not leads_back[node])
   route = @route_around_loops(company, pooled, leads_back, below) else return :closed_loop
   proof new_order_goes_one_way(@routes, @order, company, route, leads_back)
   @routes[company] = route
-  onward = [company] + @order.filter(node => not leads_back[node])
   @order = below + onward
   push_along(@routes, onward, edit @flow)
   for node, is_short in @flow.is_short {
@@ -344,9 +345,9 @@ fn push_along(routes: [Split?], nodes: [Size], edit flow: Flow) {
   }
 
   claim keeps_marks(old flow.is_short, flow.is_short)
-  claim every truth: Truth, all: Int {
-    if fits(truth, routes) and truth.has_all_of(flow.is_short, all) {
-      flow.with_rounding(truth, all) <= (old flow).with_rounding(truth, all)
+  claim every truth: Truth, scale: Scale {
+    if fits(truth, routes) and truth.has_all_of(flow.is_short, scale.all) {
+      flow.with_rounding(truth, scale.all) <= (old flow).with_rounding(truth, scale.all)
     }
   }
 

@@ -41,7 +41,8 @@ pub data Report {
   attributed: Share,
   // What's in the gaps.
   unresolved: Share,
-  // What was lost by rounding each part down.
+  // What was lost by rounding each part down. Once no company is unanswered, it's left out of the
+  // upper bounds of those who can't own any of it.
   rounding: Share,
 }
 
@@ -204,6 +205,7 @@ fn Trace.bounds_of(self, holder: Size, totals: Totals) -> Bounds {
   proved require @is_holder(holder) and @has_totals(totals)
   claim @has_bounds(holder, result)
 
+  proof holders_fit(self, holder, @nodes.size)
   lower = @network.flow.amounts.get(holder) else 0
   with_others = if @nodes.get(holder)?.role == :ultimate {
     totals.ultimate - lower
@@ -261,6 +263,9 @@ fn Trace.totals(self) -> Totals {
   for at, share in @network.flow.amounts {
     invariant totals.parent
       == if @parent_node() is some(named) and named < at { @parent_amount() } else { 0 }
+    invariant totals.is_finished
+      == every earlier in 0..at { @nodes[earlier].role != :unresolved(:not_looked_up) }
+    invariant totals.is_anybody_owed == any earlier in 0..at { @owes_anybody_at(earlier) }
 
     match @nodes[at].role {
       :ultimate => totals.ultimate += share

@@ -6,7 +6,7 @@ part of holdings
 proof fn bounds_enclose(trace: Trace, bounds: Bounds, holder: Int) {
   require 0 <= holder
   require bounds.lower == (trace.network.flow.amounts.get(holder) else 0)
-  require bounds.upper == whole - (trace.ultimate_total() - trace.ultimate_amount(holder))
+  require bounds.upper == trace.most(holder)
   claim trace.encloses(bounds, holder)
 
   prove every truth: Truth {
@@ -48,7 +48,7 @@ spec fn everybody_else(truth: Truth, holder: Int, node_count: Int) -> Truth {
 
 proof fn upper_bound_holds(trace: Trace, truth: Truth, holder: Int) {
   require 0 <= holder, trace.is_possible(truth, holder)
-  claim (trace.ultimate_total() - trace.ultimate_amount(holder)) * truth.of(holder)
+  claim (whole - trace.most(holder)) * truth.of(holder)
     <= whole * (truth.of(holder) - truth.of(network.business))
 
   others = everybody_else(truth, holder, trace.nodes.size)
@@ -65,6 +65,14 @@ proof fn upper_bound_holds(trace: Trace, truth: Truth, holder: Int) {
   // So the network's claim applies to the others too.
   prove network.solves(others, trace.network.owners)
   others_have_theirs(trace, others, holder, truth.of(holder), trace.nodes.size)
+
+  // Where the rounding is left out, the others own all of the nodes that it was taken from.
+  if trace.is_finished() and trace.unowed_rounding(holder) > 0 {
+    network.owns_nothing_owed(trace.network, truth, truth.of(holder))
+    spec scale = Scale { all: truth.of(holder) }
+    prove others.has_all_of(trace.network.flow.is_short, scale.all)
+    prove trace.network.flow.with_rounding(others, scale.all) <= whole * others.of(network.business)
+  }
 }
 
 proof fn the_rest_solves(truth: Truth, others: Truth, all: Int, company: Int, split: Split) {
@@ -102,7 +110,7 @@ proof fn others_have_theirs(trace: Trace, others: Truth, holder: Int, all: Int, 
 
 // Among the first `count` nodes, a holder and the other ultimate holders have no more than all do.
 proof fn holders_fit(trace: Trace, holder: Int, count: Int) {
-  require 0 <= holder < trace.nodes.size, 0 <= count <= trace.nodes.size
+  require 0 <= holder, 0 <= count <= trace.nodes.size
 
   spec others = range_list(0, count).sum(node => trace.ultimate_amount(node))
     - if holder < count { trace.ultimate_amount(holder) } else { 0 }
