@@ -15,6 +15,12 @@ pub data Split { stakes: List<Stake>, total: Weight }
 
 pub spec fn Split.is_complete(self) -> Bool { @stakes.sum(stake => stake.weight) == @total }
 
+fn Split.lost_weight(self) -> Int {
+  claim result >= 0 and (result == 0) == @is_complete()
+
+  @total - @stakes.sum(stake => stake.weight)
+}
+
 pub spec fn Split.sends_to(self, node: Int) -> Bool {
   any stake in @stakes { stake.owner == node }
 }
@@ -142,7 +148,7 @@ pub fn Flow.push(edit self, company: Size, split: Split) {
   }
 
   // Nothing says which owners lost what the split leaves out, so it's the company's own loss.
-  if split.stakes.sum(stake => stake.weight) < split.total { @is_short[company] = true }
+  if split.lost_weight() > 0 { @is_short[company] = true }
 
   amount = @amounts[company]
   @amounts[company] = 0
@@ -167,11 +173,7 @@ pub fn Flow.push(edit self, company: Size, split: Split) {
     }
 
     // Everybody else has been given all that their stakes so far come to.
-    invariant keeps_marks(start.is_short, @is_short) and every truth: Truth, scale: Scale {
-      if truth.has_all_of(@is_short, scale.all) {
-        others_are_paid(truth, scale.all, split, at, amount, @paid_since(start, truth, scale.all))
-      }
-    }
+    invariant keeps_marks(start.is_short, @is_short) and @has_paid(start, split, at, amount)
 
     spec before = self
     part = portion(amount, stake.weight, split.total)
@@ -189,30 +191,7 @@ pub fn Flow.push(edit self, company: Size, split: Split) {
       one_part_is_fair(truth, before.amounts, @amounts, split, at, amount)
     }
 
-    prove every truth: Truth, scale: Scale {
-      if truth.has_all_of(@is_short, scale.all) {
-        others_are_paid(
-          truth,
-          scale.all,
-          split,
-          at + 1,
-          amount,
-          @paid_since(start, truth, scale.all),
-        )
-      }
-    } by {
-      prove truth.has_all_of(before.is_short, scale.all)
-      one_amount_changes(truth, before.amounts, @amounts, stake.owner)
-      one_part_is_paid(
-        truth,
-        scale.all,
-        split,
-        at,
-        amount,
-        before.paid_since(start, truth, scale.all),
-        part,
-      )
-    }
+    proof one_more_is_paid(start, before, self, split, at, amount)
   }
 
   prove every truth: Truth, scale: Scale {
@@ -220,14 +199,8 @@ pub fn Flow.push(edit self, company: Size, split: Split) {
       @with_rounding(truth, scale.all) <= (old self).with_rounding(truth, scale.all)
     }
   } by {
-    all_parts_are_paid(
-      truth,
-      scale.all,
-      split,
-      company,
-      amount,
-      @paid_since(start, truth, scale.all),
-    )
+    spec paid = @paid_since(start, truth, scale.all)
+    all_parts_are_paid(truth, scale.all, split, company, amount, paid)
   }
 
   prove every truth: Truth {

@@ -89,6 +89,54 @@ spec fn others_are_paid(
       )
 }
 
+// Anybody who owns all of the short nodes can take it that everybody else has been paid in full.
+spec fn Flow.has_paid(self, start: Flow, split: Split, count: Int, amount: Int) -> Bool {
+  every truth: Truth, scale: Scale {
+    if truth.has_all_of(@is_short, scale.all) {
+      others_are_paid(truth, scale.all, split, count, amount, @paid_since(start, truth, scale.all))
+    }
+  }
+}
+
+proof fn one_more_is_paid(
+  start: Flow,
+  before: Flow,
+  after: Flow,
+  split: Split,
+  at: Int,
+  amount: Int,
+) {
+  require 0 <= at < split.stakes.size, before.has_paid(start, split, at, amount)
+
+  spec stake = split.stakes[at]
+  spec part = before.rounding - after.rounding
+
+  require part >= 0, stake.owner < before.amounts.size, keeps_marks(before.is_short, after.is_short)
+  require after.amounts
+    == before.amounts.with_item_at(stake.owner, before.amounts[stake.owner] + part)
+  require after.is_short[stake.owner] or part * split.total == amount * stake.weight
+
+  claim after.has_paid(start, split, at + 1, amount)
+
+  prove every truth: Truth, scale: Scale {
+    if truth.has_all_of(after.is_short, scale.all) {
+      others_are_paid(
+        truth,
+        scale.all,
+        split,
+        at + 1,
+        amount,
+        after.paid_since(start, truth, scale.all),
+      )
+    }
+  } by {
+    prove truth.has_all_of(before.is_short, scale.all)
+    one_amount_changes(truth, before.amounts, after.amounts, stake.owner)
+    spec paid = before.paid_since(start, truth, scale.all)
+    one_part_is_paid(truth, scale.all, split, at, amount, paid, part)
+  }
+}
+
 // Either a part is exact, or else nobody else has any of its owner.
 proof fn one_part_is_paid(
   truth: Truth,
