@@ -177,6 +177,8 @@ pub fn Flow.push(edit self, company: Size, split: Split) {
 
     spec before = self
     part = portion(amount, stake.weight, split.total)
+
+    // So the part can be taken out of the rounding.
     proof parts_fit(old @rounding + amount - @rounding, part, amount, split, at)
     @rounding -= part
     @amounts[stake.owner] += part

@@ -230,7 +230,6 @@ fn mark_upward(owners: [Split?], take pending: List<Size>, edit marks: [Bool]) {
 
   while pending.pop() is some(node) {
     invariant keeps_marks(old marks, marks) and is_closed_but_for(marks, owners, pending)
-    invariant every each in pending { each < marks.size }
     invariant every each in old pending { marks[each] or pending.has(each) }
     decreases (marks.count(is_marked => not is_marked), pending.size)
 

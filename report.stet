@@ -205,7 +205,6 @@ fn Trace.bounds_of(self, holder: Size, totals: Totals) -> Bounds {
   proved require @is_holder(holder) and @has_totals(totals)
   claim @has_bounds(holder, result)
 
-  proof holders_fit(self, holder, @nodes.size)
   lower = @network.flow.amounts.get(holder) else 0
   with_others = if @nodes.get(holder)?.role == :ultimate {
     totals.ultimate - lower

@@ -130,7 +130,6 @@ proof fn one_more_is_paid(
       )
     }
   } by {
-    prove truth.has_all_of(before.is_short, scale.all)
     one_amount_changes(truth, before.amounts, after.amounts, stake.owner)
     spec paid = before.paid_since(start, truth, scale.all)
     one_part_is_paid(truth, scale.all, split, at, amount, paid, part)

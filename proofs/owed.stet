@@ -35,13 +35,11 @@ proof fn no_circle_has_routes(network: Network, marks: [Bool], first: Int) {
 
   if first < network.order.size {
     no_circle_has_routes(network, marks, first + 1)
-    prove routes_stay_inside(marks, network.routes)
     spec node = network.order[first]
     if is_inside(marks, network.routes, node) and network.routes[node] is some(route) {
       // Its route would lead to another such node, which would have to come later.
       spec next = route.stakes[0].owner
       prove is_inside(marks, network.routes, next) and sends(network.routes, node, next)
-      prove network.order.has(next)
     }
   }
 }
@@ -65,6 +63,8 @@ pub proof fn owns_nothing_owed(network: Network, truth: Truth, most: Int) {
     }
 
     no_circle_has_routes(network, marks, 0)
+
+    // So there are none, and the limit can come down.
     prove every node, is_marked in marks { not is_marked }
     owns_nothing_owed(network, truth, most - 1)
   }
