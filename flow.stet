@@ -148,7 +148,7 @@ pub fn Flow.push(edit self, company: Size, split: Split) {
   }
 
   // Nothing says which owners lost what the split leaves out, so it's the company's own loss.
-  if split.lost_weight() > 0 { @is_short[company] = true }
+  if not @is_short[company] and split.lost_weight() > 0 { @is_short[company] = true }
 
   amount = @amounts[company]
   @amounts[company] = 0
@@ -182,7 +182,10 @@ pub fn Flow.push(edit self, company: Size, split: Split) {
     proof parts_fit(old @rounding + amount - @rounding, part, amount, split, at)
     @rounding -= part
     @amounts[stake.owner] += part
-    if i128(part) * i128(split.total) < i128(amount) * i128(stake.weight) {
+
+    // In a loop most owners are short already, so testing that first saves time.
+    if not @is_short[stake.owner]
+        and i128(part) * i128(split.total) < i128(amount) * i128(stake.weight) {
       @is_short[stake.owner] = true
     }
 
