@@ -22,7 +22,7 @@
 - Where there are loops, only a holder's first chain is sure to be its largest. Asking for more chains finds more of the others. Chains don't affect the bounds.
 - Shares that a company holds in itself are left out of its total, like any other loop.
 - A share that ends in a circle of companies with no outside owner is unresolved. It may be anybody's, so it stays in every upper bound. It's reported at the company whose register closed the circle. A circle that leaks less than 10^-18 a lap may be reported that way too.
-- Rounding is always down, and a loop that hardly leaks multiplies it. It's in every upper bound while any company is unanswered. After that it's left out for each holder who can own no part of a share that was rounded. Anybody may own a gap or the parent, so if one of their shares was rounded, it stays in for all.
+- Rounding is always down, and a loop that hardly leaks multiplies it. It's in every upper bound while any company is unanswered. After that it's left out for each holder who can own no part of a share that was rounded, or of a loop whose sum was. Anybody may own a gap or the parent, so if one of their shares was rounded, it stays in for all.
 - The parent's bounds, or an ultimate holder's if no parent is named, are both its exact share under the four conditions in README.md.
 - A company whose share rounds to nothing isn't asked for.
 - Ids are compared exactly, so the caller has to give each party one spelling.

@@ -65,7 +65,7 @@ fn main() -> Result<(), Box<dyn std::error::Error>> {
 - A company is an ultimate holder only if you answer `Ownerless`. An empty register means that its shareholders are missing.
 
 ### When a share is exact
-Rounding that can't be a holder's is left out of its upper bound, once no company is unanswered. So a parent with exactly half is cleared, however the other half divides. The parent's two bounds, or any ultimate holder's if no parent is named, are both its exact share when all of these hold:
+Rounding that can't be a holder's is left out of its upper bound, once no company is unanswered. So a partner in a plain 50/50 venture is cleared, however unevenly the other side divides. The parent's two bounds, or any ultimate holder's if no parent is named, are both its exact share when all of these hold:
 - Every company that has been met, apart from the parent, is answered as ownerless or with a complete register, and there's no closed circle.
 - None of the holder's chains passes through a company in a loop. Loops elsewhere don't matter.
 - Along each of its chains, from the business upward, every step comes to a whole number of the 10^18 units.
@@ -100,4 +100,4 @@ Every step of 7,000 generated groups is compared with exact arithmetic, both in 
 The proofs stop at the library's edge. What Rust passes in, such as a threshold from 0 to 1, is checked at run time, and the call returns an error if it's wrong.
 
 ## Speed
-Loops are summed at once and not lap by lap, so one that hardly leaks costs no more than any other. On one core, 10,000 lookups in a tree or a ring take under half a second in all, and 100,000 in a tree take 60 to 90 s. A company with 100,000 people in its register and 300 cross-holdings takes under half a second. The slow case is a group that's all one tangle of loops: 300 companies take 0.05 s, 1,500 take 6 s, and 2,400 take 30 s and 85 MB. hosts/rust/tests/large.rs has these cases. Every company that holds shares in a tangle adds to its cost, even before it's looked up, but people with 1% or less add little.
+Loops are summed at once and not lap by lap, so one that hardly leaks costs no more than any other. On one core, 10,000 lookups in a tree or a ring take under half a second in all, and 100,000 in a tree take 60 to 90 s. A company with 100,000 people in its register and 300 cross-holdings takes about half a second. The slow case is a group that's all one tangle of loops: 300 companies take 0.05 s, 1,500 take 6 s, and 2,400 take 30 s and 85 MB. hosts/rust/tests/large.rs has these cases. Every company that holds shares in a tangle adds to its cost, even before it's looked up, but people with 1% or less add little.
