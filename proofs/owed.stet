@@ -25,7 +25,8 @@ spec fn is_all_inside(marks: [Bool], routes: [Split?], flow: Flow) -> Bool {
 
 // If marked nodes own all of each other and all have routes, none is in the order from `first` on.
 proof fn no_circle_has_routes(network: Network, marks: [Bool], first: Int) {
-  require 0 <= first <= network.order.size, is_closed(marks, network.owners)
+  require 0 <= first <= network.order.size
+  require marks.size == network.owners.size, is_closed(marks, network.owners)
   require every node, is_marked in marks { not is_marked or network.passes_on(node) }
   claim every at in first..network.order.size {
     not is_inside(marks, network.routes, network.order[at])
@@ -35,6 +36,9 @@ proof fn no_circle_has_routes(network: Network, marks: [Bool], first: Int) {
 
   if first < network.order.size {
     no_circle_has_routes(network, marks, first + 1)
+
+    // The marks are closed, so the network's claim about routes applies to them.
+    prove routes_stay_inside(marks, network.routes)
     spec node = network.order[first]
     if is_inside(marks, network.routes, node) and network.routes[node] is some(route) {
       // Its route would lead to another such node, which would have to come later.
