@@ -41,6 +41,7 @@ fn main() -> Result<(), Box<dyn std::error::Error>> {
     let mut trace = Trace::new(&Question {
         business: "Bakery".into(),
         parent: Some("Apex".into()),
+        related: vec![],
         threshold: Threshold { numerator: 1, denominator: 2 },
     })?;
 

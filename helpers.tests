@@ -14,10 +14,11 @@ pub fn register_of(issued: Int, holdings: [(Party, Int)]) -> Register {
 pub fn percent(n: Int) -> Share { whole / 100 * n }
 
 // Starts to trace who owns more than half of the company "Shop".
-pub fn shop_trace(parent: Text? = none) -> Trace {
+pub fn shop_trace(parent: Text? = none, related: [Party] = []) -> Trace {
   Trace.new(Question {
     business: "Shop",
     parent,
+    related,
     threshold: Threshold { numerator: 1, denominator: 2 },
   })
 }
@@ -30,3 +31,5 @@ pub fn owned_by(holders: [(Str, Int)], issued: Int = 100) -> Answer {
 pub fn party(name: Str) -> Party {
   if name == name.lower_ascii() { :person(name) } else { :company(name) }
 }
+
+pub fn parties(names: [Str]) -> List<Party> { names.map(name => party(name)) }

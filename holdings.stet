@@ -14,12 +14,24 @@ import ./network { Network }
 import ./registry { Answer, Holding, Listing, Party, Register, Tally, listing_in }
 import ./shares { Bounds, Share, Threshold, Verdict, whole }
 
-// Who owns more than `threshold` of `business`?
+// Who owns more than `threshold` of `business`? Any parent and the related parties are the
+// question's members.
 pub data Question {
   business: Text,
   // A company whose share is wanted. The trace stops there, as it does at an ultimate holder.
   parent: Text?,
+  // People and companies whose shares count together with each other's, and with any parent's. The
+  // trace stops at each of these companies too.
+  related: List<Party> = [],
   threshold: Threshold,
+}
+
+// No member is named twice, and the business isn't one.
+spec fn Question.is_sound(self) -> Bool {
+  @parent != @business
+    and not @related.has(:company(@business))
+    and (if @parent is some(parent) { not @related.has(:company(parent)) })
+    and every at, party in @related { not @related[..at].has(party) }
 }
 
 // Why a share hasn't been traced above a company.
@@ -36,7 +48,7 @@ pub type Reason =
   | closed_loop
 
 // What becomes of the shares that reach a node.
-type Role = ultimate | parent | passed_on | pool | unresolved(Reason)
+type Role = ultimate | parent | related | passed_on | pool | unresolved(Reason)
 
 // A party. Or, under a company's name, the holders that its register leaves out, or the pool of
 // its small holders.
@@ -58,6 +70,13 @@ pub type Trace {
   claim @node_of.get(:company(@question.business)) == network.business
   claim (@parent_node() is none) == (@question.parent is none)
   claim every at, node in @nodes { (node.role == :parent) == (@parent_node() == at) }
+  claim @question.is_sound()
+  // The trace stops at each related company, from the start.
+  claim every party in @question.related { party is :person(_) or @node_of.has(party) }
+  claim every node in @nodes {
+    (node.role == :related) == (node.party is :company(_) and @question.related.has(node.party))
+  }
+
   claim if @question.parent is some(parent) { @parent_listing == listing_in(@lines, parent) }
   // A party has only one node, which is never a register's unlisted shares or its pool, and only a
   // company can wait for a lookup.
@@ -104,15 +123,23 @@ spec fn Trace.comes_after(self, earlier: Trace) -> Bool {
     }
 }
 
-pub type OwnParent { pub business: Text }
+// A question names the business as a member, or names a member twice.
+pub type BadMember = own_parent(Text) | own_related_party(Text) | named_twice(Party)
 
-OwnParent is Shown {
-  fn text(self) -> Text { "{@business} can't be its own parent" }
+BadMember is Shown {
+  fn text(self) -> Text {
+    match self {
+      :own_parent(business) => "{business} can't be its own parent"
+      :own_related_party(business) => "{business} can't be its own related party"
+      :named_twice(:person(id)) => "the person {id} is named twice"
+      :named_twice(:company(id)) => "the company {id} is named twice"
+    }
+  }
 }
 
 // Starts a trace, with the whole business waiting for its first lookup.
-export fn Trace.new(question: Question) -> Trace fails OwnParent {
-  claim fails == (question.parent == question.business)
+export fn Trace.new(question: Question) -> Trace fails BadMember {
+  claim succeeds == question.is_sound()
   claim if succeeds {
     result.question == question
       and result.is_waiting_for(question.business)
@@ -122,7 +149,7 @@ export fn Trace.new(question: Question) -> Trace fails OwnParent {
       and result.lines.is_empty()
   }
 
-  if question.parent == question.business { fail OwnParent { business: question.business } }
+  if question.parent == question.business { fail :own_parent(question.business) }
 
   business = Party.company(question.business)
   var nodes: List<Node> = [Node { party: business, role: :unresolved(:not_looked_up) }]
@@ -130,6 +157,19 @@ export fn Trace.new(question: Question) -> Trace fails OwnParent {
   if question.parent is some(parent) {
     nodes.push(Node { party: :company(parent), role: :parent })
     node_of[:company(parent)] = start.add_node()
+  }
+
+  var named = Set<Party>()
+  for party in question.related {
+    if party == business { fail :own_related_party(question.business) }
+    if named.has(party) or node_of.has(party) { fail :named_twice(party) }
+
+    // A person gets a node only once they're met, like any other ultimate holder.
+    named.add(party)
+    if party is :company(_) {
+      nodes.push(Node { party, role: :related })
+      node_of[party] = start.add_node()
+    }
   }
 
   Trace { question, nodes, node_of, network: start }
@@ -168,7 +208,11 @@ export fn Trace.next_lookup(self) -> Lookup? {
 }
 
 // An answer was recorded for a company that the trace isn't waiting for, and nothing has changed.
-pub type Unwanted = unknown_company(Text) | already_answered(Text) | named_parent(Text)
+pub type Unwanted =
+  | unknown_company(Text)
+  | already_answered(Text)
+  | named_parent(Text)
+  | related_party(Text)
 
 Unwanted is Shown {
   fn text(self) -> Text {
@@ -176,6 +220,7 @@ Unwanted is Shown {
       :unknown_company(company) => "no register in this trace lists the company {company}"
       :already_answered(company) => "{company} has been answered already"
       :named_parent(company) => "{company} is the parent, where the trace stops"
+      :related_party(company) => "{company} is a related party, where the trace stops"
     }
   }
 }
@@ -242,6 +287,7 @@ export fn Trace.record(edit self, company: Str, answer: Answer) fails Unwanted {
 
   at = @node_of.get(:company(company)) else fail :unknown_company(company)
   if @nodes[at].role == :parent { fail :named_parent(company) }
+  if @nodes[at].role == :related { fail :related_party(company) }
   if @nodes[at].role != :unresolved(:not_looked_up) { fail :already_answered(company) }
 
   if answer is :register(register) {

@@ -1,5 +1,5 @@
 import random
-import ./helpers { owned_by, percent, register_of, shop_trace }
+import ./helpers { owned_by, parties, percent, register_of, shop_trace }
 import ./registry { Party, Register }
 import ./shares { whole }
 
@@ -64,7 +64,29 @@ test "a person isn't mistaken for a company with the same id" {
   expect trace.record("A", :ownerless) fails :unknown_company("A")
 }
 
-expect shop_trace(parent: "Shop") fails OwnParent { business: "Shop" }
+test "a related company is never looked up, and its answer changes nothing" {
+  var trace = shop_trace(parent: "Apex", related: parties(["Freight"]))
+  expect trace.record("Freight", :ownerless) fails :related_party("Freight")
+  trace.record("Shop", owned_by([("Apex", 30), ("Freight", 15), ("ann", 55)]))
+  expect trace.next_lookup() is none
+
+  before = trace.report()
+  expect trace.record("Freight", owned_by([("Apex", 1)], issued: 1)) fails :related_party("Freight")
+  expect trace.report() == before
+}
+
+test "the business can't be a member, though a person with its id can" {
+  expect shop_trace(parent: "Shop") fails :own_parent("Shop")
+  expect shop_trace(related: parties(["ann", "Shop"])) fails :own_related_party("Shop")
+  expect shop_trace(related: [:person("Shop")]).next_lookup()?.company == "Shop"
+}
+
+test "no member can be named twice, but a person and a company may share an id" {
+  expect shop_trace(related: parties(["ann", "bo", "ann"])) fails :named_twice(:person("ann"))
+  expect shop_trace(related: parties(["A", "A"])) fails :named_twice(:company("A"))
+  expect shop_trace(parent: "Apex", related: parties(["Apex"])) fails :named_twice(:company("Apex"))
+  _ = shop_trace(parent: "Apex", related: [:person("Apex"), :person("A"), :company("A")])
+}
 
 // With so few names, generated registers often form loops.
 type Name = shop | a | b | top

@@ -3,8 +3,8 @@
 part of holdings
 
 // The truth could be how much of each node this holder owns, for all that the trace has been told.
-// It's counted in any units, in which `truth.of(holder)` is 100%. It leaves open who owns the
-// parent and each gap. A holder who hasn't been found is numbered after the last node.
+// It's counted in any units, in which `truth.of(holder)` is 100%. It leaves open who owns each
+// member company and gap. A holder who hasn't been found is numbered after the last node.
 spec fn Trace.is_possible(self, truth: Truth, holder: Int) -> Bool {
   (every owned in truth.owned { owned <= truth.of(holder) })
     and (every at, node in @nodes { node.role != :ultimate or at == holder or truth.of(at) == 0 })
@@ -15,8 +15,8 @@ spec fn Trace.is_possible(self, truth: Truth, holder: Int) -> Bool {
     }
 }
 
-// **The bounds are about something.** However much of the parent and each gap the holder owns, some
-// possible truth agrees. So `is_possible` rules out no way of filling the gaps.
+// **The bounds are about something.** However much of each member company and gap the holder owns,
+// some possible truth agrees. So `is_possible` rules out no way of filling the gaps.
 pub proof fn every_filling_is_possible(trace: Trace, holder: Int, filling: Truth) {
   require holder == trace.nodes.size or trace.nodes.get(holder)?.role is some(:ultimate | :parent)
   require filling.owned.size == trace.nodes.size + 1 and is_fraction_of(filling, holder)
@@ -86,13 +86,21 @@ spec fn Trace.parent_amount(self) -> Int {
   if @parent_node() is some(at) { @network.flow.amounts[at] } else { 0 }
 }
 
+spec fn Trace.related_amount(self, node: Int) -> Int {
+  if @nodes.get(node)?.role == :related { @network.flow.amounts[node] } else { 0 }
+}
+
+spec fn Trace.related_total(self) -> Int {
+  range_list(0, @nodes.size).sum(node => @related_amount(node))
+}
+
 spec fn Trace.is_finished(self) -> Bool {
   every node in @nodes { node.role != :unresolved(:not_looked_up) }
 }
 
 spec fn Trace.owes_anybody_at(self, node: Int) -> Bool {
   @network.is_owed.get(node) == true
-    and @nodes[node].role is :parent | :unresolved(_)
+    and @nodes[node].role is :parent | :related | :unresolved(_)
     and @nodes[node].role != :unresolved(:not_looked_up)
 }
 

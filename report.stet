@@ -29,15 +29,15 @@ pub data Report {
   // Whether the registers so far list the parent, if the question named one. Unless they do, its
   // verdict may be about the wrong id, so show a warning with it.
   parent_listing: Listing?,
-  // The ultimate holders, largest first. Any of them may own the parent, so their upper bounds
-  // include its share.
+  // The ultimate holders, largest first. Any of them may own the parent or a related company, so
+  // their upper bounds include those shares.
   holders: List<Finding>,
   // The bounds for any ultimate holder who hasn't been found.
   unseen_bounds: Bounds,
   unseen_verdict: Verdict,
   // Where the unresolved share is, largest first.
   gaps: List<Gap>,
-  // What has reached the parent and the ultimate holders. With the next two, it makes the whole.
+  // What has reached the members and the ultimate holders. With the next two, it makes the whole.
   attributed: Share,
   // What's in the gaps.
   unresolved: Share,
@@ -54,7 +54,9 @@ export fn Trace.report(self, max_chains: Size = 3) -> Report {
   // **The whole is accounted for,** by what's listed and not only by the totals.
   claim result.attributed + result.unresolved + result.rounding == whole
   claim result.attributed
-    == result.holders.sum(finding => finding.bounds.lower) + (result.parent?.bounds.lower else 0)
+    == result.holders.sum(finding => finding.bounds.lower)
+      + (result.parent?.bounds.lower else 0)
+      + @related_total()
   claim result.unresolved == result.gaps.sum(gap => gap.share)
 
   // It lists each ultimate holder once, and each gap with its own company, reason and share.
@@ -98,6 +100,7 @@ export fn Trace.report(self, max_chains: Size = 3) -> Report {
       == range_list(0, at).sum(each => @ultimate_amount(each))
     invariant holders.sum(finding => finding.bounds.lower)
         + (parent?.bounds.lower else 0)
+        + range_list(0, at).sum(each => @related_amount(each))
         + gaps.sum(gap => gap.share)
       == @network.flow.amounts[..at].sum()
     invariant holders.size == @nodes[..at].count(each => each.role == :ultimate)
@@ -123,7 +126,7 @@ export fn Trace.report(self, max_chains: Size = 3) -> Report {
       :unresolved(reason) => if share > 0 {
         gaps.push(Gap { company: node.party.id(), reason, share })
       }
-      :passed_on | :pool => {}
+      :related | :passed_on | :pool => {}
     }
   }
 
@@ -138,7 +141,7 @@ export fn Trace.report(self, max_chains: Size = 3) -> Report {
     unseen_bounds,
     unseen_verdict: @question.threshold.verdict(unseen_bounds),
     gaps,
-    attributed: totals.ultimate + totals.parent,
+    attributed: totals.ultimate + totals.parent + totals.related,
     unresolved: totals.waiting + totals.stuck,
     rounding: @network.flow.rounding,
   }
@@ -238,24 +241,28 @@ fn Trace.could_decide(self, holder: Size, totals: Totals) -> Bool {
 data Totals {
   ultimate: Share = 0,
   parent: Share = 0,
+  // This is only the companies, since related people are ultimate holders.
+  related: Share = 0,
   waiting: Share = 0,
   stuck: Share = 0,
   // No company is waiting, not even one whose share rounds to nothing.
   is_finished: Bool = true,
-  // Rounding is owed to the parent, or to a gap that no lookup can fill. Anybody may own those.
+  // Rounding is owed to a member company, or a gap that no lookup can fill. Anybody may own those.
   is_anybody_owed: Bool = false,
 }
 
 spec fn Trace.has_totals(self, totals: Totals) -> Bool {
   totals.ultimate == @ultimate_total()
+    and totals.parent == @parent_amount()
+    and totals.related == @related_total()
     and totals.waiting == @waiting_total() <= whole - @network.flow.rounding
     and totals.is_finished == @is_finished()
     and totals.is_anybody_owed == any at in 0..@nodes.size { @owes_anybody_at(at) }
 }
 
 fn Trace.totals(self) -> Totals {
-  claim @has_totals(result) and result.parent == @parent_amount()
-  claim result.ultimate + result.parent + result.waiting + result.stuck
+  claim @has_totals(result)
+  claim result.ultimate + result.parent + result.related + result.waiting + result.stuck
     == @network.flow.amounts.sum()
 
   var totals = Totals {}
@@ -270,6 +277,10 @@ fn Trace.totals(self) -> Totals {
       :ultimate => totals.ultimate += share
       :parent => {
         totals.parent += share
+        if @network.is_owed[at] { totals.is_anybody_owed = true }
+      }
+      :related => {
+        totals.related += share
         if @network.is_owed[at] { totals.is_anybody_owed = true }
       }
       :unresolved(:not_looked_up) => {

@@ -1,6 +1,6 @@
 import ./flow { Truth }
 import ./groups { Group, Order, number_of, party_count, random_group }
-import ./helpers { owned_by, percent, register_of, shop_trace }
+import ./helpers { owned_by, parties, percent, register_of, shop_trace }
 import ./holdings { Gap }
 import ./shares { Bounds, Threshold, whole }
 
@@ -38,6 +38,15 @@ test "a holder who may own the parent isn't cleared" {
   expect report.holders.map(each => each.holder) == [:company("Trust"), :person("ann")]
   expect report.holders[1].bounds == between(10, 70) and report.holders[1].verdict == :undecided
   expect report.attributed == whole
+}
+
+test "a related company's share is attributed, and anybody may own it, even the parent" {
+  var trace = shop_trace(parent: "Apex", related: parties(["Freight"]))
+  trace.record("Shop", owned_by([("Apex", 30), ("Freight", 15), ("ann", 55)]))
+  report = trace.report()
+  expect report.parent?.bounds == between(30, 45) and report.unseen_bounds == between(0, 45)
+  expect report.holders.map(each => each.bounds) == [between(55, 100)]
+  expect report.attributed == whole and report.gaps.is_empty()
 }
 
 test "missing shareholders aren't shared out among the known ones" {

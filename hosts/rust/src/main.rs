@@ -27,7 +27,12 @@ fn run(args: &[String]) -> Result<()> {
     let text = fs::read_to_string(path).map_err(|why| format!("{path}: {why}"))?;
     let registry = Registry::parse(&text).map_err(|why| format!("{path}: {why}"))?;
 
-    let question = Question { business: business.clone(), parent: parent.cloned(), threshold };
+    let question = Question {
+        business: business.clone(),
+        parent: parent.cloned(),
+        related: vec![],
+        threshold,
+    };
     let mut trace = Trace::new(&question)?;
     investigate(&mut trace, budget, |company| {
         println!("Looking up {company}");

@@ -5,6 +5,7 @@ fn question(numerator: i64, denominator: i64) -> Question {
     Question {
         business: "Shop".into(),
         parent: Some("Top".into()),
+        related: vec![],
         threshold: Threshold { numerator, denominator },
     }
 }

@@ -20,7 +20,8 @@ fn trace_all(name: &str, companies: usize, holdings_of: impl Fn(usize) -> Vec<Ho
     let started = Instant::now();
     let threshold = Threshold { numerator: 1, denominator: 2 };
     let mut trace =
-        Trace::new(&Question { business: "0".into(), parent: None, threshold }).unwrap();
+        Trace::new(&Question { business: "0".into(), parent: None, related: vec![], threshold })
+            .unwrap();
     let mut fetched = HashSet::new();
     while let Some(next) = trace.next_lookup().unwrap() {
         assert!(fetched.insert(next.company.clone()));
