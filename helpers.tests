@@ -1,7 +1,7 @@
 import ./flow { Split, Stake, Weight }
 import ./holdings { Question, Trace }
 import ./registry { Answer, Holding, Party, Register }
-import ./shares { Share, Threshold, whole }
+import ./shares { Bounds, Share, Threshold, whole }
 
 pub fn split_of(total: Weight, stakes: [(Size, Weight)]) -> Split {
   Split { stakes: stakes.map(((owner, weight)) => Stake { owner, weight }), total }
@@ -12,6 +12,10 @@ pub fn register_of(issued: Int, holdings: [(Party, Int)]) -> Register {
 }
 
 pub fn percent(n: Int) -> Share { whole / 100 * n }
+
+pub fn between(lower: Int, upper: Int) -> Bounds {
+  Bounds { lower: percent(lower), upper: percent(upper) }
+}
 
 // Starts to trace who owns more than half of the company "Shop".
 pub fn shop_trace(parent: Text? = none, related: [Party] = []) -> Trace {

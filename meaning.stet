@@ -151,9 +151,10 @@ pub proof fn bounds_only_tighten(earlier: Trace, later: Trace, node: Int) {
   gains_were_waiting(earlier, later, node, later.nodes.size)
 }
 
-// The question is about the parent, or else about every node and those that haven't been met.
+// With no related parties, the question is about the parent, or else about every node and those
+// that haven't been met.
 spec fn Trace.asks_about(self, node: Int) -> Bool {
-  @question.parent is none or @parent_node() == node
+  @question.related.is_empty() and (@question.parent is none or @parent_node() == node)
 }
 
 spec fn Trace.is_over_threshold(self, share: Int) -> Bool {

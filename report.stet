@@ -24,6 +24,8 @@ pub data Finding {
 pub data Gap { company: Text, reason: Reason, share: Share }
 
 pub data Report {
+  // What the members own together, if the question named any related parties.
+  joint: Joint?,
   // The parent, if the question named one, whether or not any register lists it.
   parent: Finding?,
   // Whether the registers so far list the parent, if the question named one. Unless they do, its
@@ -135,6 +137,7 @@ export fn Trace.report(self, max_chains: Size = 3) -> Report {
   unseen_bounds = @bounds_of(@nodes.size, totals)
   proof bounds_enclose(self, unseen_bounds, @nodes.size)
   Report {
+    joint: if @question.related.is_empty() { none } else { @joint(totals) },
     parent,
     parent_listing: @question.parent.map(_ => @parent_listing),
     holders,
@@ -147,10 +150,11 @@ export fn Trace.report(self, max_chains: Size = 3) -> Report {
   }
 }
 
-// Whether more lookups would be wasted on the question, because they couldn't change the parent's
-// verdict, or any ultimate holder's if no parent was named. The verdict may be `undecided`, if too
-// much is missing. More lookups may still tighten the bounds. It can be false with no next lookup,
-// if a verdict hangs on a company whose share is too small to be asked for.
+// Whether more lookups would be wasted on the question, because they couldn't change its verdict.
+// That's the joint verdict if it names related parties, or else the parent's, or every ultimate
+// holder's if it names nobody. The verdict may be `undecided`, if too much is missing. More lookups
+// may still tighten the bounds. It can be false with no next lookup, if a verdict hangs on a
+// company whose share is too small to be asked for.
 export fn Trace.is_settled(self) -> Bool {
   // **No wasted lookups.** It goes on just while enough is waiting to decide such a verdict.
   claim result
@@ -168,6 +172,7 @@ export fn Trace.is_settled(self) -> Bool {
   }
 
   totals = @totals()
+  if not @question.related.is_empty() { return not @could_decide_jointly(totals) }
   if @nodes.find_where(node => node.role == :parent) is some(parent) {
     return not @could_decide(parent, totals)
   }

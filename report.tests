@@ -1,12 +1,8 @@
 import ./flow { Truth }
 import ./groups { Group, Order, number_of, party_count, random_group }
-import ./helpers { owned_by, parties, percent, register_of, shop_trace }
+import ./helpers { between, owned_by, parties, percent, register_of, shop_trace }
 import ./holdings { Gap }
 import ./shares { Bounds, Threshold, whole }
-
-fn between(lower: Int, upper: Int) -> Bounds {
-  Bounds { lower: percent(lower), upper: percent(upper) }
-}
 
 test "before any lookup, anyone may own it all" {
   report = shop_trace(parent: "Top").report()
