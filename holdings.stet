@@ -11,7 +11,7 @@ part report, joint, meaning, proofs/bounds, proofs/later, proofs/possible
 import ./chains { Chains }
 import ./flow { Scale, Split, Stake, Truth, keeps_marks }
 import ./network { Network }
-import ./registry { Answer, Holding, Listing, Party, Register, Tally, listing_in }
+import ./registry { Answer, Listing, Party, Register, Tally, Watchlist, listing_in }
 import ./shares { Bounds, Share, Threshold, Verdict, whole }
 
 // Who owns more than `threshold` of `business`? Any parent and the related parties are the
@@ -24,6 +24,11 @@ pub data Question {
   // trace stops at each of these companies too.
   related: List<Party> = [],
   threshold: Threshold,
+}
+
+// Returns any parent, and then the related parties.
+fn Question.members(self) -> List<Party> {
+  if @parent is some(parent) { [Party.company(parent)] + @related } else { @related }
 }
 
 // No member is named twice, and the business isn't one.
@@ -60,9 +65,8 @@ pub type Trace {
   nodes: List<Node>,
   node_of: Map<Party, Size>,
   network: Network,
-  parent_listing: Listing = :not_listed,
-  // Every line of every register that has been recorded, whether or not it adds up.
-  lines: ProofOnly<List<Holding>> = proof_only([]),
+  // Looks for the members in every register that's recorded, whether or not it adds up.
+  watchlist: Watchlist,
 }
   claim @nodes.size == @network.owners.size
   claim every party, at in @node_of { at < @nodes.size and @nodes[at].party == party }
@@ -77,7 +81,8 @@ pub type Trace {
     (node.role == :related) == (node.party is :company(_) and @question.related.has(node.party))
   }
 
-  claim if @question.parent is some(parent) { @parent_listing == listing_in(@lines, parent) }
+  claim if @question.parent is some(parent) { @watchlist.has(:company(parent)) }
+  claim every party in @question.related { @watchlist.has(party) }
   // A party has only one node, which is never a register's unlisted shares or its pool, and only a
   // company can wait for a lookup.
   claim every at, node in @nodes {
@@ -146,7 +151,7 @@ export fn Trace.new(question: Question) -> Trace fails BadMember {
       and result.share_at(question.business) == whole
       and result.network.owners.all(known => known is none)
       and result.nodes.all(node => node.role != :ultimate)
-      and result.lines.is_empty()
+      and result.watchlist.lines.is_empty()
   }
 
   if question.parent == question.business { fail :own_parent(question.business) }
@@ -172,7 +177,7 @@ export fn Trace.new(question: Question) -> Trace fails BadMember {
     }
   }
 
-  Trace { question, nodes, node_of, network: start }
+  Trace { question, nodes, node_of, network: start, watchlist: Watchlist.new(question.members()) }
 }
 
 // A company to look up, and how much of the business is waiting there to be explained.
@@ -238,12 +243,12 @@ export fn Trace.record(edit self, company: Str, answer: Answer) fails Unwanted {
     if (old self).is_done_with(other) { @is_done_with(other) }
   }
 
-  // Every line of a recorded register counts toward the parent's listing, and nothing else does.
-  claim @lines
+  // Every line of a recorded register counts toward a member's listing, and nothing else does.
+  claim @watchlist.lines
     == if succeeds and answer is :register(register) {
-      old @lines + register.holdings
+      old @watchlist.lines + register.holdings
     } else {
-      old @lines
+      old @watchlist.lines
     }
 
   // Each answer gives the company the role that it should.
@@ -290,12 +295,7 @@ export fn Trace.record(edit self, company: Str, answer: Answer) fails Unwanted {
   if @nodes[at].role == :related { fail :related_party(company) }
   if @nodes[at].role != :unresolved(:not_looked_up) { fail :already_answered(company) }
 
-  if answer is :register(register) {
-    @lines = proof_only(@lines + register.holdings)
-    if @question.parent is some(parent) {
-      @parent_listing = @parent_listing.after(register, parent)
-    }
-  }
+  if answer is :register(register) { @watchlist.read(register) }
 
   role: Role = match answer {
     :register(register) => if register.tally() is some(tally) {
@@ -430,7 +430,7 @@ fn Trace.node_for(edit self, party: Party, role: Role) -> Size {
 // Nodes may have been added, but the earlier ones are as they were.
 spec fn Trace.extends(self, earlier: Trace) -> Bool {
   @question == earlier.question
-    and @lines == earlier.lines
+    and @watchlist.lines == earlier.watchlist.lines
     and earlier.nodes.is_prefix_of(@nodes)
     and earlier.network.flow.amounts.is_prefix_of(@network.flow.amounts)
     and @network.flow.rounding == earlier.network.flow.rounding

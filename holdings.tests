@@ -138,6 +138,25 @@ test "the parent's listing goes by every line of every answer that's taken" (
   }
 }
 
+test "so does each member's, whatever its kind" (filings: List<Filing>) {
+  related: List<Party> = [:person("top"), :company("b"), :person("a"), :person("Shop")]
+  var trace = shop_trace(parent: "top", related), named = List<Party>()
+  for filing in filings {
+    {
+      trace.record(filing.company.id(), :register(filing.register()))
+      named.append(filing.register().holdings.map(line => line.holder))
+    } catch _ {}
+
+    joint = trace.report(0).joint else panic("the question names related parties")
+    for member in joint.members {
+      expect (member.listing == :listed) == named.has(member.party)
+      expect (member.listing == :not_listed) == named.all(each => each.id() != member.party.id())
+      expect member.listing
+        != if member.party is :person(_) { :only_as_person } else { :only_as_company }
+    }
+  }
+}
+
 // Each company is held by some of the others, and by hundreds of people with a few shares each.
 fn wide_registers(seed: u64, company_count: Int) -> List<Register> {
   var rng = random.new(seed), registers = List<Register>()

@@ -2,14 +2,39 @@
 
 part of holdings
 
-// What's known of the members' joint share of the business.
-pub data Joint { bounds: Bounds, verdict: Verdict }
+// The parent or a related party, and its part in the joint lower bound.
+pub data Member {
+  party: Party,
+  // What has reached it without passing through another member.
+  share: Share,
+  // Its main chains, as in a Finding.
+  chains: List<Chain>,
+  // Unless the registers so far list it, its id or its kind may be wrong, so show a warning.
+  listing: Listing,
+}
 
-fn Trace.joint(self, totals: Totals) -> Joint {
-  proved require @has_totals(totals)
+// What's known of the members' joint share of the business.
+pub data Joint {
+  bounds: Bounds,
+  verdict: Verdict,
+  // Every member, met or not. Any parent is first, and the rest are in the order named.
+  members: List<Member>,
+}
+
+fn Trace.joint(self, totals: Totals, chains: Chains) -> Joint {
+  proved require @has_totals(totals) and chains.node_count() == @nodes.size
 
   bounds = @joint_bounds(totals, @related_people())
-  Joint { bounds, verdict: @question.threshold.verdict(bounds) }
+  members = @question.members().map(party => @member(party, chains))
+  Joint { bounds, verdict: @question.threshold.verdict(bounds), members }
+}
+
+fn Trace.member(self, party: Party, chains: Chains) -> Member {
+  proved require @watchlist.has(party) and chains.node_count() == @nodes.size
+
+  listing = @watchlist.listing_of(party)
+  node = @node_of.get(party) else return Member { party, share: 0, chains: [], listing }
+  Member { party, share: @amount_at(node), chains: @chains_to(node, chains), listing }
 }
 
 // The members own what has reached any of them, and may own all that hasn't reached an ultimate

@@ -81,3 +81,35 @@ test "a person and a company with one id are two members" {
   joint = trace.report().joint
   expect joint?.bounds == between(55, 55) and joint?.verdict == :above
 }
+
+fn Trace.members(self) -> List<Member> {
+  @report().joint?.members else panic("the question names related parties")
+}
+
+test "every member is reported, met or not, with the parent first" {
+  var trace = shop_trace(parent: "Apex", related: parties(["Freight", "ann"]))
+  trace.record("Shop", owned_by([("Mills", 50), ("Freight", 10), ("ann", 5), ("cy", 35)]))
+  expect trace.members()[0]
+    == Member { party: :company("Apex"), share: 0, chains: [], listing: :not_listed }
+
+  trace.record("Mills", owned_by([("Shop", 40), ("Apex", 45), ("ann", 15)]))
+  members = trace.members()
+  expect members.map(each => each.party) == parties(["Apex", "Freight", "ann"])
+  expect members.map(each => each.share) == [whole / 32 * 9, whole / 32 * 4, whole / 32 * 5]
+  expect members.all(each => each.listing == :listed)
+  expect members[2].chains == [
+    Chain { companies: ["Mills", "Shop"], share: whole / 1000 * 75 },
+    Chain { companies: ["Shop"], share: whole / 1000 * 50 },
+  ]
+}
+
+test "a member of the wrong kind is credited with nothing, and isn't called listed" {
+  var trace = shop_trace(related: [:company("ann"), :person("Mills"), :person("bo")])
+  trace.record("Shop", owned_by([("ann", 60), ("Mills", 40)]))
+  joint = trace.report().joint
+  expect joint?.bounds == between(0, 40) and joint?.verdict == :at_or_below and trace.is_settled()
+  expect trace.members().all(each => each.share == 0)
+  expect trace.members().map(each => each.listing)
+    == [:only_as_person, :only_as_company, :not_listed]
+  expect trace.next_lookup()?.company == "Mills"
+}

@@ -28,32 +28,81 @@ pub type Answer =
   // The registry has no record, or the caller has given up on it.
   | unavailable
 
-// Whether the lines of some registers name a company.
+// Whether the lines of some registers name a party.
 pub type Listing =
-  // Some line names a company with its id.
+  // Some line names a party of its kind, with its id.
   | listed
-  // None does, but some line names a person with that id.
+  // No line names this company, but one names a person with its id.
   | only_as_person
+  // No line names this person, but one names a company with their id.
+  | only_as_company
   // No line has its id, which may be spelled another way.
   | not_listed
 
-pub spec fn listing_in(lines: [Holding], id: Str) -> Listing {
-  if lines.any(line => line.holder == :company(id)) { return :listed }
-  if lines.any(line => line.holder == :person(id)) { :only_as_person } else { :not_listed }
+pub spec fn listing_in(lines: [Holding], party: Party) -> Listing {
+  if is_named_in(lines, party) { return :listed }
+
+  match party {
+    :company(id) if is_named_in(lines, :person(id)) => :only_as_person
+    :person(id) if is_named_in(lines, :company(id)) => :only_as_company
+    else => :not_listed
+  }
 }
 
-// Returns how a company is listed once this register has been read as well.
-pub fn Listing.after(self, register: Register, id: Str) -> Listing {
-  claim every earlier: List<Holding> {
-    if self == listing_in(earlier, id) { result == listing_in(earlier + register.holdings, id) }
+spec fn is_named_in(lines: [Holding], party: Party) -> Bool {
+  lines.any(line => line.holder == party)
+}
+
+data Seen { as_person: Bool = false, as_company: Bool = false }
+
+// Looks out for some ids in the registers that it reads.
+pub type Watchlist {
+  seen: Map<Text, Seen>,
+  // Every line that it has read.
+  pub readonly lines: ProofOnly<List<Holding>> = proof_only([]),
+}
+  claim every id, seen in @seen {
+    seen.as_person == is_named_in(@lines, :person(id))
+      and seen.as_company == is_named_in(@lines, :company(id))
   }
 
-  if self == :listed
-      or register.holdings.any(line => line.holder is :company(name) and name == id) {
-    return :listed
+pub spec fn Watchlist.has(self, party: Party) -> Bool { @seen.has(party.id()) }
+
+pub fn Watchlist.new(parties: [Party]) -> Watchlist {
+  claim result.lines.is_empty() and every party in parties { result.has(party) }
+
+  var seen = Map<Text, Seen>()
+  for party in parties { seen[party.id()] = Seen {} }
+  Watchlist { seen }
+}
+
+pub fn Watchlist.read(edit self, register: Register) {
+  claim @lines == old @lines + register.holdings
+  claim every party: Party { @has(party) == (old self).has(party) }
+
+  for line in register.holdings {
+    edit seen = @seen.get(line.holder.id()) else continue
+    match line.holder {
+      :person(_) => seen.as_person = true
+      :company(_) => seen.as_company = true
+    }
   }
 
-  if register.holdings.any(line => line.holder.id() == id) { :only_as_person } else { self }
+  @lines = proof_only(@lines + register.holdings)
+}
+
+pub fn Watchlist.listing_of(self, party: Party) -> Listing {
+  proved require @has(party)
+  claim result == listing_in(@lines, party)
+
+  seen = @seen[party.id()]
+  match party {
+    :person(_) if seen.as_person => :listed
+    :company(_) if seen.as_company => :listed
+    :company(_) if seen.as_person => :only_as_person
+    :person(_) if seen.as_company => :only_as_company
+    else => :not_listed
+  }
 }
 
 // A register that adds up. Each holder has one entry, and holds at least one share.

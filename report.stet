@@ -81,7 +81,8 @@ export fn Trace.report(self, max_chains: Size = 3) -> Report {
   claim result.parent?.holder == @question.parent.map(id => Party.company(id))
 
   // **No silent miss.** The parent is called listed exactly when a recorded register names it.
-  claim result.parent_listing == @question.parent.map(id => listing_in(@lines, id))
+  claim result.parent_listing
+    == @question.parent.map(id => listing_in(@watchlist.lines, :company(id)))
 
   // **True bounds,** and verdicts that come from them.
   claim every finding in result.holders { @is_right(finding, :ultimate) }
@@ -137,9 +138,9 @@ export fn Trace.report(self, max_chains: Size = 3) -> Report {
   unseen_bounds = @bounds_of(@nodes.size, totals)
   proof bounds_enclose(self, unseen_bounds, @nodes.size)
   Report {
-    joint: if @question.related.is_empty() { none } else { @joint(totals) },
+    joint: if @question.related.is_empty() { none } else { @joint(totals, chains) },
     parent,
-    parent_listing: @question.parent.map(_ => @parent_listing),
+    parent_listing: @question.parent.map(id => @watchlist.listing_of(:company(id))),
     holders,
     unseen_bounds,
     unseen_verdict: @question.threshold.verdict(unseen_bounds),
@@ -200,11 +201,17 @@ fn Trace.finding(self, holder: Size, totals: Totals, chains: Chains) -> Finding 
     holder: @nodes[holder].party,
     bounds,
     verdict: @question.threshold.verdict(bounds),
-    chains: chains.to(holder).map(found => Chain {
-      companies: found.nodes.map(node => copy @nodes[node].party.id()),
-      share: found.share,
-    }),
+    chains: @chains_to(holder, chains),
   }
+}
+
+fn Trace.chains_to(self, holder: Size, chains: Chains) -> List<Chain> {
+  proved require holder < @nodes.size == chains.node_count()
+
+  chains.to(holder).map(found => Chain {
+    companies: found.nodes.map(node => copy @nodes[node].party.id()),
+    share: found.share,
+  })
 }
 
 // A holder owns what has reached it, and may own all that hasn't reached another ultimate holder,

@@ -50,6 +50,7 @@ fn print_warning(parent: &Finding, listing: Listing) {
     let (Party::Person(name) | Party::Company(name)) = &parent.holder;
     match listing {
         Listing::Listed => {}
+        Listing::OnlyAsCompany => unreachable!("a parent is a company"),
         Listing::OnlyAsPerson => {
             println!(
                 "    warning: {name} is listed only as a person, so ask without naming a parent"
