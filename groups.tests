@@ -24,6 +24,7 @@ pub data Company { lines: List<Line>, former_holder: Int?, filing: Filing }
 pub data Group {
   companies: List<Company>,
   parent: Int?,
+  related: List<Int> = [],
   threshold: Threshold,
   favorites: List<Int>,
 }
@@ -93,6 +94,20 @@ pub fn Group.with_small_holders(self, count: Int) -> Group {
   group
 }
 
+// Names from one to three related parties, of either kind.
+pub fn Group.with_related(self, seed: u64) -> Group {
+  var rng = random.new(seed + 1_000_000)
+  var others = List.filled_by(party_count - 1, each => each + 1).filter(each => @parent != each)
+  rng.shuffle(edit others)
+  Group { ..self, related: others[..1 + rng.below(3)] }
+}
+
+pub fn Group.members(self) -> List<Int> {
+  var members = copy @related
+  if @parent is some(parent) { members.insert(0, parent) }
+  members
+}
+
 pub fn party(number: Int) -> Party {
   if number < company_count { :company("{number}") } else { :person("{number}") }
 }
@@ -133,7 +148,7 @@ pub fn Group.has_met(self, fetched: [Int], number: Int) -> Bool {
 }
 
 pub fn Group.is_waiting(self, fetched: [Int], company: Int) -> Bool {
-  @has_met(fetched, company) and not fetched.has(company) and @parent != company
+  @has_met(fetched, company) and not fetched.has(company) and not @members().has(company)
 }
 
 pub type Order = largest_first | favorite_first
@@ -141,7 +156,13 @@ pub data Step { trace: Trace, fetched: List<Int> }
 
 // Returns the trace before any lookup, and after each one.
 pub fn Group.steps(self, order: Order) -> List<Step> {
-  question = Question { business: "0", parent: @parent.map(n => "{n}"), threshold: @threshold }
+  question = Question {
+    business: "0",
+    parent: @parent.map(n => "{n}"),
+    related: @related.map(n => party(n)),
+    threshold: @threshold,
+  }
+
   var trace = Trace.new(question), fetched = List<Int>(), steps = List<Step>()
   loop {
     steps.push(Step { trace, fetched })
@@ -178,18 +199,18 @@ pub fn Fraction.reduced(self) -> (Int, Int) {
 
 // Returns how much of the business the holder owns, by the lines that count.
 pub fn Group.exact_share(self, holder: Int, counts: fn(Int, Line) -> Bool) -> Fraction {
-  @exact_share_of(0, holder, counts)
+  @exact_share_of(0, [holder], counts)
 }
 
-// A company's owners hold, between them, what it has: for each company c other than the holder,
+// A company's owners hold, between them, what it has: for each company c other than the holders,
 // issued(c) * x(c) is the sum of shares * x(owner), and x(holder) is 1. This solves for x(owned).
 pub fn Group.exact_share_of(
   self,
   owned: Int,
-  holder: Int,
+  holders: [Int],
   counts: fn(Int, Line) -> Bool,
 ) -> Fraction {
-  var is_owned = List.filled_by(party_count, each => each == holder)
+  var is_owned = List.filled_by(party_count, each => holders.has(each))
   for _ in 0..company_count {
     for at, company in @companies {
       if company.lines.any(line => counts(at, line) and is_owned[line.holder]) {
@@ -203,7 +224,7 @@ pub fn Group.exact_share_of(
   for at in 0..party_count {
     var row = List.filled(party_count + 1, 0)
     row[at] = 1
-    if at == holder {
+    if holders.has(at) {
       row[party_count] = 1
     } else if is_owned[at] {
       row[at] = @companies[at].issued()

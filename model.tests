@@ -3,13 +3,13 @@
 import ./groups {
   Group, Order, Step, company_count, complete_group, number_of, party, party_count, random_group,
 }
-import ./holdings { Finding, Reason, Report, Trace }
+import ./holdings { Chain, Finding, Reason, Report, Trace }
 import ./registry { Answer, Holding, Register }
 import ./shares { Bounds, Threshold, Verdict, whole }
 
 // Expects that the bounds and the verdict are right, given all that the registry has kept back.
-fn Group.expect_true_of(self, holder: Int, bounds: Bounds, verdict: Verdict) {
-  share = @exact_share(holder, (_, _) => true)
+fn Group.expect_true_of(self, holders: [Int], bounds: Bounds, verdict: Verdict) {
+  share = @exact_share_of(0, holders, (_, _) => true)
   expect share.versus(bounds.lower, whole) >= 0 and share.versus(bounds.upper, whole) <= 0
   is_above = share.versus(@threshold.numerator, @threshold.denominator) > 0
   expect verdict != if is_above { :at_or_below } else { :above }
@@ -23,9 +23,9 @@ fn Group.expect_reached(self, holder: Int, share: Int, fetched: [Int], rounding:
 
 // Expects that an auditor could follow each chain down through the registers to the business, and
 // that together they don't overstate what the holder owns.
-fn Group.expect_real_chains(self, holder: Int, finding: Finding, fetched: [Int]) {
-  expect @exact_share(holder, (_, _) => true).versus(finding.chains.sum(c => c.share), whole) >= 0
-  for chain in finding.chains {
+fn Group.expect_real_chains(self, holder: Int, chains: [Chain], fetched: [Int]) {
+  expect @exact_share(holder, (_, _) => true).versus(chains.sum(c => c.share), whole) >= 0
+  for chain in chains {
     var owner = holder
     for id in chain.companies {
       company = number_of(id)
@@ -52,7 +52,7 @@ fn Group.parties_above(self, fetched: [Int], company: Int) -> List<Bool> {
   is_above
 }
 
-// Whether each company that's been met is answered in full, and leads to the parent or a holder.
+// Whether each company that's been met is answered in full, and leads to a member or a holder.
 fn Group.is_fully_traced(self, fetched: [Int]) -> Bool {
   for at, company in @companies {
     if @is_waiting(fetched, at) { return false }
@@ -95,9 +95,15 @@ fn Group.has_plain_chains(self, fetched: [Int], holder: Int, company: Int, share
 }
 
 fn Group.must_be_exact(self, fetched: [Int], holder: Int) -> Bool {
-  (@parent is none or @parent == holder)
+  @related.is_empty()
+    and (@parent is none or @parent == holder)
     and @is_fully_traced(fetched)
     and @has_plain_chains(fetched, holder, company: 0, share: whole)
+}
+
+fn Group.must_be_exact_jointly(self, fetched: [Int]) -> Bool {
+  @is_fully_traced(fetched)
+    and @members().all(member => @has_plain_chains(fetched, member, company: 0, share: whole))
 }
 
 fn findings_in(report: Report) -> List<Finding> {
@@ -119,25 +125,30 @@ fn Group.reason_to_stop(self, fetched: [Int], company: Int) -> Reason? {
 
 fn Group.expect_right(self, report: Report, fetched: [Int]) {
   findings = findings_in(report)
-  expect report.attributed == findings.sum(finding => finding.bounds.lower)
+  members = report.joint?.members else []
+  others = members.filter(member => findings.all(finding => finding.holder != member.party))
+  expect report.attributed
+    == findings.sum(finding => finding.bounds.lower) + others.sum(member => member.share)
   expect report.unresolved == report.gaps.sum(gap => gap.share)
   expect report.attributed + report.unresolved + report.rounding == whole
 
   for number in 0..party_count {
     if findings.first_where(finding => finding.holder == party(number)) is some(finding) {
-      @expect_true_of(number, finding.bounds, finding.verdict)
+      @expect_true_of([number], finding.bounds, finding.verdict)
       @expect_reached(number, finding.bounds.lower, fetched, report.rounding)
-      @expect_real_chains(number, finding, fetched)
+      @expect_real_chains(number, finding.chains, fetched)
       if @must_be_exact(fetched, number) { expect finding.bounds.lower == finding.bounds.upper }
       continue
     }
 
     if number >= company_count or @companies[number].lines.is_empty() {
-      @expect_true_of(number, report.unseen_bounds, report.unseen_verdict)
+      @expect_true_of([number], report.unseen_bounds, report.unseen_verdict)
     }
 
     gaps = report.gaps.filter(gap => gap.company == "{number}")
-    if @reason_to_stop(fetched, number) is some(reason) {
+    if @related.has(number) {
+      expect gaps.is_empty()
+    } else if @reason_to_stop(fetched, number) is some(reason) {
       expect gaps.size <= 1 and gaps.all(gap => gap.reason == reason)
       @expect_reached(number, gaps.sum(gap => gap.share), fetched, report.rounding)
     } else {
@@ -146,6 +157,21 @@ fn Group.expect_right(self, report: Report, fetched: [Int]) {
         gap => gap.reason == if has_unlisted { :unlisted_holders } else { :closed_loop }
       )
     }
+  }
+}
+
+fn Group.expect_right_jointly(self, report: Report, fetched: [Int]) {
+  expect (report.joint is none) == @related.is_empty()
+  joint = report.joint else return
+  @expect_true_of(@members(), joint.bounds, joint.verdict)
+  expect joint.bounds.lower == joint.members.sum(member => member.share)
+  if @must_be_exact_jointly(fetched) { expect joint.bounds.lower == joint.bounds.upper }
+
+  expect joint.members.map(member => member.party) == @members().map(number => party(number))
+  for at, number in @members() {
+    member = joint.members[at]
+    @expect_reached(number, member.share, fetched, report.rounding)
+    @expect_real_chains(number, member.chains, fetched)
   }
 }
 
@@ -176,6 +202,10 @@ fn expect_no_looser(before: Report, after: Report) {
   later = findings_in(after)
   expect earlier.all(finding => later.any(other => other.holder == finding.holder))
   expect is_within(after.unseen_bounds, before.unseen_bounds)
+  if before.joint is some(wider) {
+    expect after.joint is some(joint) and is_within(joint.bounds, wider.bounds)
+  }
+
   for finding in later {
     // A holder who has just been found was an unseen one.
     bounds = earlier.first_where(other => other.holder == finding.holder)?.bounds
@@ -204,6 +234,7 @@ fn Group.trace_checked(self, order: Order) -> Report {
   reports = steps.map(step => step.trace.report())
   for at, step in steps {
     @expect_right(reports[at], step.fetched)
+    @expect_right_jointly(reports[at], step.fetched)
     @expect_listed(reports[at], step.fetched)
     @expect_waiting(step, reports[at])
     if at > 0 { expect_no_looser(reports[at - 1], reports[at]) }
@@ -256,12 +287,58 @@ test "those groups often have such a share, while others are rounded" {
   expect found >= 20
 }
 
+// There's a group of each kind above in every four seeds.
+fn related_group(seed: Int) -> Group {
+  drawn = u64(seed)
+  group = match seed % 4 {
+    0 => random_group(drawn, most_shares: 20)
+    1 => random_group(drawn, most_shares: 20).with_small_holders(company_count)
+    2 => random_group(drawn, most_shares: whole)
+    else => complete_group(drawn)
+  }
+
+  group.with_related(drawn)
+}
+
+test "with related parties, the joint bounds hold, and so do everybody's own" {
+  _ = related_group(each(0..3000)).trace_checked(each(Order.all))
+}
+
+test "a joint share that's never rounded is known exactly, though others are rounded" {
+  var found = 0
+  for seed in 0..2000 {
+    group = complete_group(u64(seed)).with_related(u64(seed))
+    [.., last] = group.steps(:largest_first) else never
+    if not group.must_be_exact_jointly(last.fetched) { continue }
+
+    report = last.trace.report()
+    group.expect_right_jointly(report, last.fetched)
+    if report.rounding > 0 and report.joint?.bounds.lower != 0 { found += 1 }
+  }
+
+  expect found >= 20
+}
+
+test "naming people changes nobody's own bounds, nor the next lookup" {
+  group = related_group(each(0..1000))
+  order = each(Order.all)
+  steps = group.steps(order)
+  unnamed = Group { ..group, related: group.related.filter(n => n < company_count) }.steps(order)
+  expect steps.size == unnamed.size
+  for at, step in steps {
+    report = unnamed[at].trace.report()
+    expect Report { ..step.trace.report(), joint: report.joint } == report
+    expect step.trace.next_lookup() == unnamed[at].trace.next_lookup()
+  }
+}
+
 // Nobody's register lists this person.
 const stranger = party_count
 
 // The verdicts that the question asks for. Those of holders who haven't been found are alike.
 fn verdicts(trace: Trace) -> List<Verdict> {
   report = trace.report(0)
+  if report.joint is some(joint) { return [joint.verdict] }
   if report.parent is some(parent) { return [parent.verdict] }
 
   found = List.filled_by(stranger + 1, number => {
@@ -279,7 +356,8 @@ fn Group.could_change(self, step: Step) -> Bool {
   trace = step.trace
   report = trace.report(0)
   var answers: List<Answer> = [:ownerless]
-  for holder in findings_in(report).map(finding => finding.holder) + [party(stranger)] {
+  others = (@related + [stranger]).map(number => party(number))
+  for holder in findings_in(report).map(finding => finding.holder) + others {
     answers.push(:register(Register { issued: 1, holdings: [Holding { holder, shares: 1 }] }))
   }
 
@@ -310,18 +388,26 @@ test "a question is settled just when no answers could change its verdicts" {
   group.expect_settled_in_time(each(Order.all))
 }
 
+test "that holds of the joint verdict" {
+  related_group(each(0..3000)).expect_settled_in_time(each(Order.all))
+}
+
 test "that holds when what's waiting or rounded could only just reach the threshold" {
   seed = u64(each(0..200))
   group = each(
     random_group(seed, most_shares: 20),
     random_group(seed, most_shares: whole),
     complete_group(seed),
+    related_group(Int(seed)),
+    complete_group(seed).with_related(seed),
   )
   var edges = Set<Int>()
   for step in group.steps(:largest_first) {
     report = step.trace.report(0)
     waiting = report.gaps.sum(gap => if gap.reason == :not_looked_up { gap.share } else { 0 })
-    for bounds in findings_in(report).map(finding => finding.bounds) + [report.unseen_bounds] {
+    var asked = findings_in(report).map(finding => finding.bounds) + [report.unseen_bounds]
+    if report.joint is some(joint) { asked = [joint.bounds] }
+    for bounds in asked {
       edges.extend([
         bounds.lower + waiting,
         bounds.upper - waiting,

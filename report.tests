@@ -247,11 +247,12 @@ fn real_share(group: Group, trace: Trace, at: Int, holder: Int) -> (Int, Int) {
 
   number = number_of(node.party.id())
   if node.role != :unresolved(:unlisted_holders) {
-    return group.exact_share_of(number, holder, (_, _) => true).reduced()
+    return group.exact_share_of(number, [holder], (_, _) => true).reduced()
   }
 
   unlisted = group.companies[number].lines.filter(line => not line.is_listed)
-  parts = unlisted.map(line => group.exact_share_of(line.holder, holder, (_, _) => true).reduced())
+  parts =
+    unlisted.map(line => group.exact_share_of(line.holder, [holder], (_, _) => true).reduced())
   bottom = common_bottom(parts)
   var top = 0
   for line, part in parts { top += unlisted[line].shares * part.0 * (bottom / part.1) }
