@@ -1,14 +1,20 @@
 //! Prints a report for an auditor.
-use stet_holdings::{Bounds, Finding, Listing, Party, Reason, Report, Verdict, WHOLE};
+use stet_holdings::{
+    Bounds, Chain, Finding, Joint, Listing, Party, Reason, Report, Verdict, WHOLE,
+};
 
 /// The smallest share that's printed, which is 0.0001%.
 const STEP: i64 = WHOLE / 1_000_000;
 
 pub fn print_report(report: &Report) {
+    if let Some(joint) = &report.joint {
+        print_joint(joint);
+    }
+
     if let (Some(parent), Some(listing)) = (&report.parent, report.parent_listing) {
         println!("Parent");
         print_finding(parent);
-        print_warning(parent, listing);
+        print_warning(&parent.holder, listing, "ask without naming a parent");
     }
 
     println!("Ultimate holders");
@@ -36,30 +42,44 @@ pub fn print_report(report: &Report) {
     }
 }
 
+fn print_joint(joint: &Joint) {
+    println!("Together: {}", range(joint.bounds, joint.verdict));
+    let shares: Vec<i64> = joint.members.iter().map(|member| member.share).collect();
+    for (member, steps) in joint.members.iter().zip(apportion(joint.bounds.lower / STEP, &shares)) {
+        match &member.party {
+            Party::Person(name) => println!("  person {name}: {}", percent(steps)),
+            Party::Company(name) => println!("  company {name}: {}", percent(steps)),
+        }
+        print_chains(&member.party, &member.chains);
+        print_warning(&member.party, member.listing, "check its kind");
+    }
+}
+
 fn print_finding(finding: &Finding) {
     let (Party::Person(name) | Party::Company(name)) = &finding.holder;
     println!("  {name}: {}", range(finding.bounds, finding.verdict));
-    for chain in &finding.chains {
+    print_chains(&finding.holder, &finding.chains);
+}
+
+fn print_chains(holder: &Party, chains: &[Chain]) {
+    let (Party::Person(name) | Party::Company(name)) = holder;
+    for chain in chains {
         let links: String = chain.companies.iter().map(|company| format!(" > {company}")).collect();
         println!("    {} by {name}{links}", nearest(chain.share));
     }
 }
 
-/// A parent that isn't listed has no chains, so this comes just under its bounds.
-fn print_warning(parent: &Finding, listing: Listing) {
-    let (Party::Person(name) | Party::Company(name)) = &parent.holder;
-    match listing {
-        Listing::Listed => {}
-        Listing::OnlyAsCompany => unreachable!("a parent is a company"),
-        Listing::OnlyAsPerson => {
-            println!(
-                "    warning: {name} is listed only as a person, so ask without naming a parent"
-            )
-        }
-        Listing::NotListed => {
-            println!("    warning: no register read so far lists {name}, so check its id")
-        }
-    }
+/// A party that isn't listed has no chains, so this comes just under its own line. `advice` is for
+/// one that's listed only as the other kind of party.
+fn print_warning(party: &Party, listing: Listing, advice: &str) {
+    let (Party::Person(name) | Party::Company(name)) = party;
+    let warning = match listing {
+        Listing::Listed => return,
+        Listing::OnlyAsPerson => format!("{name} is listed only as a person, so {advice}"),
+        Listing::OnlyAsCompany => format!("{name} is listed only as a company, so {advice}"),
+        Listing::NotListed => format!("no register read so far lists {name}, so check its id"),
+    };
+    println!("    warning: {warning}");
 }
 
 /// The bounds are rounded outward, so that they're still true as printed.
