@@ -17,11 +17,19 @@ fn person(number: usize, shares: i64) -> Holding {
 
 /// Traces company 0, whose group has complete registers, and expects that all of it is explained.
 fn trace_all(name: &str, companies: usize, holdings_of: impl Fn(usize) -> Vec<Holding>) -> Report {
+    trace_all_for(vec![], name, companies, holdings_of)
+}
+
+fn trace_all_for(
+    related: Vec<Party>,
+    name: &str,
+    companies: usize,
+    holdings_of: impl Fn(usize) -> Vec<Holding>,
+) -> Report {
     let started = Instant::now();
     let threshold = Threshold { numerator: 1, denominator: 2 };
     let mut trace =
-        Trace::new(&Question { business: "0".into(), parent: None, related: vec![], threshold })
-            .unwrap();
+        Trace::new(&Question { business: "0".into(), parent: None, related, threshold }).unwrap();
     let mut fetched = HashSet::new();
     while let Some(next) = trace.next_lookup().unwrap() {
         assert!(fetched.insert(next.company.clone()));
@@ -43,6 +51,21 @@ fn a_register_of_many_people() {
     let people = scaled(100_000);
     let report = trace_all("wide", 1, |_| (0..people).map(|each| person(each, 7)).collect());
     assert_eq!(report.holders.len(), people);
+}
+
+#[test]
+fn a_register_of_many_related_parties() {
+    let lines: Vec<Holding> =
+        (1..=scaled(50_000)).flat_map(|each| [person(each, 7), company(each, 3)]).collect();
+    let related = lines.iter().map(|line| line.holder.clone()).collect();
+    let started = Instant::now();
+    let report = trace_all_for(related, "related", 1, |_| lines.clone());
+    let joint = report.joint.unwrap();
+    assert_eq!(joint.members.len(), lines.len());
+    assert_eq!(joint.bounds, Bounds { lower: report.attributed, upper: WHOLE });
+
+    // This is ample, unless each member is compared with every other, or with every line.
+    assert!(started.elapsed().as_secs() < scaled(10) as u64);
 }
 
 #[test]
