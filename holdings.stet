@@ -6,7 +6,7 @@
 // A panic could close a trace whose lookups have been paid for.
 must not panic
 
-part report, joint, meaning, proofs/bounds, proofs/later, proofs/possible
+part report, joint, meaning, proofs/bounds, proofs/joint, proofs/later, proofs/possible
 
 import ./chains { Chains }
 import ./flow { Scale, Split, Stake, Truth, keeps_marks }
@@ -75,22 +75,20 @@ pub type Trace {
   claim (@parent_node() is none) == (@question.parent is none)
   claim every at, node in @nodes { (node.role == :parent) == (@parent_node() == at) }
   claim @question.is_sound()
-  // The trace stops at each related company, from the start.
-  claim every party in @question.related { party is :person(_) or @node_of.has(party) }
-  claim every node in @nodes {
-    (node.role == :related) == (node.party is :company(_) and @question.related.has(node.party))
+  // The trace stops at each related company, from the start, and treats no other that way.
+  claim every party in @question.related {
+    party is :person(_) or (@node_of.get(party) is some(at) and @nodes[at].role == :related)
   }
 
+  claim every node in @nodes { node.role != :related or @question.related.has(node.party) }
   claim if @question.parent is some(parent) { @watchlist.has(:company(parent)) }
   claim every party in @question.related { @watchlist.has(party) }
-  // A party has only one node, which is never a register's unlisted shares or its pool, and only a
-  // company can wait for a lookup.
+  // A party has only one node, which is never a register's unlisted shares or its pool, and a
+  // person is always an ultimate holder.
   claim every at, node in @nodes {
     (node.role is :unresolved(:unlisted_holders) | :pool) == (@node_of.get(node.party) != at)
   }
-  claim every node in @nodes {
-    node.role != :unresolved(:not_looked_up) or node.party is :company(_)
-  }
+  claim every node in @nodes { node.role == :ultimate or node.party is :company(_) }
   // A share only goes on from a pool or a register that was followed, and then all of it does.
   claim every at, node in @nodes { (node.role is :passed_on | :pool) == @network.passes_on(at) }
   claim every at, node in @nodes {
@@ -142,6 +140,21 @@ BadMember is Shown {
   }
 }
 
+fn Question.check(self) fails BadMember {
+  claim succeeds == @is_sound()
+
+  if @parent == @business { fail :own_parent(@business) }
+  if @related.has(:company(@business)) { fail :own_related_party(@business) }
+  if @parent is some(id) and @related.has(:company(id)) { fail :named_twice(:company(id)) }
+
+  var named = Set<Party>()
+  for at, party in @related {
+    invariant every each: Party { named.has(each) == @related[..at].has(each) }
+
+    if not named.add(party) { fail :named_twice(party) }
+  }
+}
+
 // Starts a trace, with the whole business waiting for its first lookup.
 export fn Trace.new(question: Question) -> Trace fails BadMember {
   claim succeeds == question.is_sound()
@@ -154,7 +167,7 @@ export fn Trace.new(question: Question) -> Trace fails BadMember {
       and result.watchlist.lines.is_empty()
   }
 
-  if question.parent == question.business { fail :own_parent(question.business) }
+  question.check()
 
   business = Party.company(question.business)
   var nodes: List<Node> = [Node { party: business, role: :unresolved(:not_looked_up) }]
@@ -164,13 +177,19 @@ export fn Trace.new(question: Question) -> Trace fails BadMember {
     node_of[:company(parent)] = start.add_node()
   }
 
-  var named = Set<Party>()
-  for party in question.related {
-    if party == business { fail :own_related_party(question.business) }
-    if named.has(party) or node_of.has(party) { fail :named_twice(party) }
+  // A related person gets a node only once they're met, like any other ultimate holder.
+  for at, party in question.related {
+    invariant nodes.size == start.owners.size and start.flow.amounts[network.business] == whole
+    invariant start.owners.all(known => known is none)
+    invariant every node in nodes {
+      node.role is :unresolved(:not_looked_up) | :parent | :related
+    }
 
-    // A person gets a node only once they're met, like any other ultimate holder.
-    named.add(party)
+    invariant node_of.get(:company(question.business)) == network.business
+      and nodes[network.business].role == :unresolved(:not_looked_up)
+    invariant every each, node in node_of { node < nodes.size and nodes[node].party == each }
+    invariant every later in at..question.related.size { not node_of.has(question.related[later]) }
+
     if party is :company(_) {
       nodes.push(Node { party, role: :related })
       node_of[party] = start.add_node()
@@ -413,7 +432,7 @@ fn Trace.pool_small_holders(edit self, company: Size, split: Split) -> Split {
 
 // Returns a party's node, and adds one with this role if the party is new.
 fn Trace.node_for(edit self, party: Party, role: Role) -> Size {
-  proved require role != :unresolved(:not_looked_up) or party is :company(_)
+  proved require role == :ultimate or party is :company(_)
   proved require role is :ultimate | :unresolved(:not_looked_up)
   claim @node_of.get(party) == result
   claim @network.owners == old @network.owners or @network.owners == old @network.owners + [none]

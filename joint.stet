@@ -23,14 +23,18 @@ pub data Joint {
 
 fn Trace.joint(self, totals: Totals, chains: Chains) -> Joint {
   proved require @has_totals(totals) and chains.node_count() == @nodes.size
+  claim @is_right_jointly(result)
 
-  bounds = @joint_bounds(totals, @related_people())
+  bounds = @joint_bounds(totals)
   members = @question.members().map(party => @member(party, chains))
+  proof shares_add_up(self, members, @question.members())
   Joint { bounds, verdict: @question.threshold.verdict(bounds), members }
 }
 
 fn Trace.member(self, party: Party, chains: Chains) -> Member {
   proved require @watchlist.has(party) and chains.node_count() == @nodes.size
+  claim result.party == party and result.share == @credited_to(party)
+  claim result.listing == listing_in(@watchlist.lines, party)
 
   listing = @watchlist.listing_of(party)
   node = @node_of.get(party) else return Member { party, share: 0, chains: [], listing }
@@ -39,41 +43,41 @@ fn Trace.member(self, party: Party, chains: Chains) -> Member {
 
 // The members own what has reached any of them, and may own all that hasn't reached an ultimate
 // holder outside them, apart from rounding that can't be any of theirs.
-fn Trace.joint_bounds(self, totals: Totals, people: RelatedPeople) -> Bounds {
+fn Trace.joint_bounds(self, totals: Totals) -> Bounds {
   proved require @has_totals(totals)
+  claim result.lower == @joint_least() and result.upper == @joint_most()
 
-  with_others = totals.ultimate - people.share
-  ruled_out = if totals.is_finished { @outsiders_rounding(totals, people) } else { 0 }
-  Bounds {
-    lower: totals.parent + totals.related + people.share,
-    upper: whole - with_others - ruled_out,
+  proof members_count_once(self)
+  var lower = totals.parent
+  for at, party in @question.related {
+    invariant lower + @question.related[at..].sum(each => @credited_to(each)) == @joint_least()
+
+    lower += @credited_to(party)
   }
+
+  with_outsiders = totals.ultimate + totals.parent + totals.related - lower
+  ruled_out = if totals.is_finished { @outsiders_rounding(totals) } else { 0 }
+  Bounds { lower, upper: whole - with_outsiders - ruled_out }
 }
 
 // Returns the rounding if the answers so far give no member a part in it, and otherwise nothing.
-fn Trace.outsiders_rounding(self, totals: Totals, people: RelatedPeople) -> Share {
-  if totals.is_anybody_owed or people.is_any_owed { 0 } else { @network.flow.rounding }
+fn Trace.outsiders_rounding(self, totals: Totals) -> Share {
+  proved require @has_totals(totals)
+  claim result == @jointly_unowed_rounding()
+
+  may_be_owed = totals.is_anybody_owed
+    or @question.related.any(party => @node_of.get(party) is some(at) and @network.is_owed[at])
+  if may_be_owed { 0 } else { @network.flow.rounding }
 }
 
 fn Trace.could_decide_jointly(self, totals: Totals) -> Bool {
   proved require @has_totals(totals)
+  claim result == @hangs_jointly_on_lookups()
 
-  people = @related_people()
-  fall = totals.waiting + if totals.is_finished { 0 } else { @outsiders_rounding(totals, people) }
-  @question.threshold.could_decide(@joint_bounds(totals, people), rise: totals.waiting, fall)
+  fall = totals.waiting + if totals.is_finished { 0 } else { @outsiders_rounding(totals) }
+  @question.threshold.could_decide(@joint_bounds(totals), rise: totals.waiting, fall)
 }
 
-// What has reached the people who are members, and whether any of them is owed rounding.
-data RelatedPeople { share: Share = 0, is_any_owed: Bool = false }
-
-fn Trace.related_people(self) -> RelatedPeople {
-  var people = RelatedPeople {}
-  for party in @question.related {
-    if party is :person(_) and @node_of.get(party) is some(node) {
-      people.share += @amount_at(node)
-      if @network.is_owed[node] { people.is_any_owed = true }
-    }
-  }
-
-  people
+fn Trace.credited_to(self, party: Party) -> Share {
+  if @node_of.get(party) is some(at) { @amount_at(at) } else { 0 }
 }

@@ -189,3 +189,66 @@ spec fn Trace.is_gap_at(self, gap: Gap, at: Int) -> Bool {
     and node.role == :unresolved(gap.reason)
     and @network.flow.amounts[at] == gap.share > 0
 }
+
+// The node is the parent's, or that of one of these parties.
+spec fn Trace.is_parent_or_among(self, related: [Party], node: Int) -> Bool {
+  @parent_node() == node or any party in related { @node_of.get(party) == node }
+}
+
+spec fn Trace.is_member_at(self, node: Int) -> Bool { @is_parent_or_among(@question.related, node) }
+
+// What a node has, if it's an ultimate holder who isn't a member.
+spec fn Trace.outsider_amount(self, node: Int) -> Int {
+  if @is_member_at(node) { 0 } else { @ultimate_amount(node) }
+}
+
+spec fn Trace.outsider_total(self) -> Int {
+  range_list(0, @nodes.size).sum(node => @outsider_amount(node))
+}
+
+// The rounding, unless the answers so far let some member own some of it.
+spec fn Trace.jointly_unowed_rounding(self) -> Int {
+  if any at in 0..@nodes.size {
+    @owes_anybody_at(at) or (@is_member_at(at) and @network.is_owed[at])
+  } {
+    0
+  } else {
+    @network.flow.rounding
+  }
+}
+
+// The joint bounds that a report gives.
+spec fn Trace.joint_least(self) -> Int {
+  @parent_amount() + @question.related.sum(party => @credited_to(party))
+}
+
+spec fn Trace.joint_most(self) -> Int {
+  whole - @outsider_total() - if @is_finished() { @jointly_unowed_rounding() } else { 0 }
+}
+
+// What the joint upper bound would come to if every waiting company turned out to be ownerless.
+spec fn Trace.lowest_joint_most(self) -> Int {
+  whole - @outsider_total() - @waiting_total() - @jointly_unowed_rounding()
+}
+
+spec fn Trace.joint_verdict(self) -> Verdict {
+  if @is_over_threshold(@joint_least()) { return :above }
+  if @is_over_threshold(@joint_most()) { :undecided } else { :at_or_below }
+}
+
+spec fn Trace.hangs_jointly_on_lookups(self) -> Bool {
+  @joint_verdict() == :undecided
+    and (@is_over_threshold(@joint_least() + @waiting_total())
+      or not @is_over_threshold(@lowest_joint_most()))
+}
+
+spec fn Trace.is_right_jointly(self, joint: Joint) -> Bool {
+  joint.members.map(member => member.party) == @question.members()
+    and (every member in joint.members {
+      member.share == @credited_to(member.party)
+        and member.listing == listing_in(@watchlist.lines, member.party)
+    })
+    and joint.bounds.lower == joint.members.sum(member => member.share) == @joint_least()
+    and joint.bounds.upper == @joint_most()
+    and joint.verdict == @question.threshold.verdict(joint.bounds) == @joint_verdict()
+}

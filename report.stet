@@ -93,6 +93,10 @@ export fn Trace.report(self, max_chains: Size = 3) -> Report {
     == @question.threshold.verdict(result.unseen_bounds)
     == @verdict_on(@nodes.size)
 
+  // **Nothing counts twice** in the joint bounds, which come just with related parties.
+  claim (result.joint is none) == @question.related.is_empty()
+  claim if result.joint is some(joint) { @is_right_jointly(joint) }
+
   totals = @totals()
   chains = Chains.find(@network.owners, max_chains)
   var parent: Finding? = none, holders = List<Finding>(), gaps = List<Gap>()
@@ -158,8 +162,11 @@ export fn Trace.report(self, max_chains: Size = 3) -> Report {
 // company whose share is too small to be asked for.
 export fn Trace.is_settled(self) -> Bool {
   // **No wasted lookups.** It goes on just while enough is waiting to decide such a verdict.
-  claim result
-    == every node in 0..=@nodes.size { not (@asks_about(node) and @hangs_on_lookups(node)) }
+  claim if @question.related.is_empty() {
+    result == every node in 0..=@nodes.size { not (@asks_about(node) and @hangs_on_lookups(node)) }
+  } else {
+    result == not @hangs_jointly_on_lookups()
+  }
 
   // **It's safe to stop.** No answers could change a verdict that the question asks for.
   claim every later: Trace {
