@@ -26,6 +26,7 @@ fn Trace.joint(self, totals: Totals, chains: Chains) -> Joint {
   claim @is_right_jointly(result)
 
   bounds = @joint_bounds(totals)
+  proof joint_bounds_enclose(self, bounds)
   members = @question.members().map(party => @member(party, chains))
   proof shares_add_up(self, members, @question.members())
   Joint { bounds, verdict: @question.threshold.verdict(bounds), members }

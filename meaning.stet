@@ -1,4 +1,4 @@
-// The terms that the claims of `report` and `is_settled` use, and two laws about them.
+// The terms that the claims of `report` and `is_settled` use, and some laws about them.
 
 part of holdings
 
@@ -197,6 +197,65 @@ spec fn Trace.is_parent_or_among(self, related: [Party], node: Int) -> Bool {
 
 spec fn Trace.is_member_at(self, node: Int) -> Bool { @is_parent_or_among(@question.related, node) }
 
+// The truth could be how much of each node the members own together. They own all of each member,
+// and none of any other ultimate holder. 100% is the number after the last node's.
+spec fn Trace.is_possible_jointly(self, truth: Truth) -> Bool {
+  all = truth.of(@nodes.size)
+  (every owned in truth.owned { owned <= all })
+    and network.solves(truth, @network.owners)
+    and every at, node in @nodes {
+      if @is_member_at(at) {
+        truth.of(at) == all
+      } else {
+        node.role != :ultimate or truth.of(at) == 0
+      }
+    }
+}
+
+// **The joint bounds are about something too,** however much of each gap the members own.
+pub proof fn every_joint_filling_is_possible(trace: Trace, filling: Truth) {
+  spec unit = trace.nodes.size
+
+  require filling.owned.size == unit + 1 and is_fraction_of(filling, unit)
+  require every at, node in trace.nodes {
+    if trace.is_member_at(at) {
+      filling.of(at) == filling.of(unit)
+    } else {
+      node.role != :ultimate or filling.of(at) == 0
+    }
+  }
+
+  claim any truth: Truth {
+    truth.of(unit) > 0
+      and trace.is_possible_jointly(truth)
+      and every at, known in trace.network.owners {
+        known is not none or is_alike_at(truth, filling, unit, at)
+      }
+  }
+
+  spec truth = solved(trace.network.owners, filling, unit, unit)
+  is_solved(trace.network.owners, filling, unit, unit)
+  prove every at in 0..unit {
+    if trace.is_member_at(at) { truth.of(at) == truth.of(unit) }
+  } by {
+    member_has_role(trace, at)
+    prove is_alike_at(truth, filling, unit, at)
+  }
+
+  prove trace.is_possible_jointly(truth)
+}
+
+// However the gaps are filled, the members' joint share of the business is within the bounds.
+spec fn Trace.encloses_jointly(self, bounds: Bounds) -> Bool {
+  every truth: Truth {
+    if @is_possible_jointly(truth) {
+      bounds.lower * truth.of(@nodes.size)
+        <= whole * truth.of(network.business)
+        <= bounds.upper * truth.of(@nodes.size)
+    }
+  }
+}
+
 // What a node has, if it's an ultimate holder who isn't a member.
 spec fn Trace.outsider_amount(self, node: Int) -> Int {
   if @is_member_at(node) { 0 } else { @ultimate_amount(node) }
@@ -250,5 +309,6 @@ spec fn Trace.is_right_jointly(self, joint: Joint) -> Bool {
     })
     and joint.bounds.lower == joint.members.sum(member => member.share) == @joint_least()
     and joint.bounds.upper == @joint_most()
+    and @encloses_jointly(joint.bounds)
     and joint.verdict == @question.threshold.verdict(joint.bounds) == @joint_verdict()
 }

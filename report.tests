@@ -237,22 +237,21 @@ test "with no parent, it goes on while an unseen holder could be above the thres
   expect trace.is_settled()
 }
 
-// How much of a node the holder really owns, as a top and a bottom.
-fn real_share(group: Group, trace: Trace, at: Int, holder: Int) -> (Int, Int) {
+// How much of a node the holders really own together, as a top and a bottom.
+fn real_share(group: Group, trace: Trace, at: Int, holders: [Int]) -> (Int, Int) {
   node = trace.nodes[at]
   if node.role == :pool and trace.network.owners[at] is some(pool) {
-    own = pool.stakes.first_where(stake => trace.nodes[stake.owner].party == groups.party(holder))
-    return (own?.weight else 0, pool.total)
+    own = pool.stakes.filter(stake => holders.has(number_of(trace.nodes[stake.owner].party.id())))
+    return (own.sum(stake => stake.weight), pool.total)
   }
 
   number = number_of(node.party.id())
   if node.role != :unresolved(:unlisted_holders) {
-    return group.exact_share_of(number, [holder], (_, _) => true).reduced()
+    return group.exact_share_of(number, holders, (_, _) => true).reduced()
   }
 
   unlisted = group.companies[number].lines.filter(line => not line.is_listed)
-  parts =
-    unlisted.map(line => group.exact_share_of(line.holder, [holder], (_, _) => true).reduced())
+  parts = unlisted.map(line => group.exact_share_of(line.holder, holders, (_, _) => true).reduced())
   bottom = common_bottom(parts)
   var top = 0
   for line, part in parts { top += unlisted[line].shares * part.0 * (bottom / part.1) }
@@ -285,7 +284,7 @@ test "a real group's ownership is one of the truths that the bounds are proved f
       )
 
       // A holder who hasn't been found comes after the last node, and owns all of itself.
-      var shares = List.filled_by(nodes.size, at => real_share(group, step.trace, at, holder))
+      var shares = List.filled_by(nodes.size, at => real_share(group, step.trace, at, [holder]))
       if found is none { shares.push((1, 1)) }
       all = common_bottom(shares)
       expect_possible(
@@ -294,5 +293,22 @@ test "a real group's ownership is one of the truths that the bounds are proved f
         found else nodes.size,
       )
     }
+  }
+}
+
+fn expect_possible_jointly(trace: Trace, owned: List<Int>) {
+  tested claim trace.is_possible_jointly(Truth { owned })
+
+  expect owned[trace.nodes.size] > 0
+}
+
+test "so is what its members own together" {
+  seed = u64(each(0..300))
+  group = random_group(seed, most_shares: 5).with_small_holders(each(0, 1)).with_related(seed)
+  for step in group.steps(each(Order.all)) {
+    trace = step.trace
+    shares = List.filled_by(trace.nodes.size, at => real_share(group, trace, at, group.members()))
+    all = common_bottom(shares)
+    expect_possible_jointly(trace, shares.map(((top, bottom)) => top * (all / bottom)) + [all])
   }
 }
