@@ -265,15 +265,15 @@ spec fn Trace.outsider_total(self) -> Int {
   range_list(0, @nodes.size).sum(node => @outsider_amount(node))
 }
 
-// The rounding, unless the answers so far let some member own some of it.
-spec fn Trace.jointly_unowed_rounding(self) -> Int {
-  if any at in 0..@nodes.size {
+// The answers so far let some member own some of the rounding.
+spec fn Trace.owes_members(self) -> Bool {
+  any at in 0..@nodes.size {
     @owes_anybody_at(at) or (@is_member_at(at) and @network.is_owed[at])
-  } {
-    0
-  } else {
-    @network.flow.rounding
   }
+}
+
+spec fn Trace.jointly_unowed_rounding(self) -> Int {
+  if @owes_members() { 0 } else { @network.flow.rounding }
 }
 
 // The joint bounds that a report gives.
@@ -288,6 +288,18 @@ spec fn Trace.joint_most(self) -> Int {
 // What the joint upper bound would come to if every waiting company turned out to be ownerless.
 spec fn Trace.lowest_joint_most(self) -> Int {
   whole - @outsider_total() - @waiting_total() - @jointly_unowed_rounding()
+}
+
+// **Joint bounds only tighten,** by no more than a holder's can.
+pub proof fn joint_bounds_only_tighten(earlier: Trace, later: Trace) {
+  require later.comes_after(earlier)
+  claim 0 <= later.joint_least() - earlier.joint_least() <= earlier.waiting_total()
+  claim earlier.lowest_joint_most() <= later.joint_most() <= earlier.joint_most()
+
+  members_count_once(earlier)
+  members_count_once(later)
+  joint_gains_were_waiting(earlier, later, later.nodes.size)
+  members_stay_owed(earlier, later)
 }
 
 spec fn Trace.joint_verdict(self) -> Verdict {

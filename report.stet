@@ -179,6 +179,14 @@ export fn Trace.is_settled(self) -> Bool {
     verdicts_are_final(self, later)
   }
 
+  claim every later: Trace {
+    if result and not @question.related.is_empty() and later.comes_after(self) {
+      later.joint_verdict() == @joint_verdict()
+    }
+  } by {
+    joint_verdict_is_final(self, later)
+  }
+
   totals = @totals()
   if not @question.related.is_empty() { return not @could_decide_jointly(totals) }
   if @nodes.find_where(node => node.role == :parent) is some(parent) {

@@ -152,3 +152,57 @@ proof fn outsiders_have_theirs(trace: Trace, others: Truth, all: Int, count: Int
 
   if count > 0 { outsiders_have_theirs(trace, others, all, count - 1) }
 }
+
+// Among the first `count` nodes, neither the members nor the outsiders gain more than all do.
+proof fn joint_gains_were_waiting(earlier: Trace, later: Trace, count: Int) {
+  require later.comes_after(earlier), 0 <= count <= later.nodes.size
+
+  spec met = min(count, earlier.nodes.size)
+  spec gained = later.network.flow.amounts[..count].sum()
+    - earlier.network.flow.amounts[..met].sum()
+    + range_list(0, met).sum(node => earlier.waiting_amount(node))
+  spec members = range_list(0, count).sum(node => later.member_amount(node))
+    - range_list(0, met).sum(node => earlier.member_amount(node))
+  spec outsiders = range_list(0, count).sum(node => later.outsider_amount(node))
+    - range_list(0, met).sum(node => earlier.outsider_amount(node))
+
+  claim 0 <= members <= gained
+  claim 0 <= outsiders <= gained
+
+  if count > 0 {
+    joint_gains_were_waiting(earlier, later, count - 1)
+    one_joint_gain(earlier, later, count - 1)
+  }
+}
+
+proof fn one_joint_gain(earlier: Trace, later: Trace, node: Int) {
+  require later.comes_after(earlier)
+  claim 0 <= later.member_amount(node) - earlier.member_amount(node) <= gain(earlier, later, node)
+  claim 0
+    <= later.outsider_amount(node) - earlier.outsider_amount(node)
+    <= gain(earlier, later, node)
+
+  member_has_role(earlier, node)
+  member_has_role(later, node)
+}
+
+proof fn members_stay_owed(earlier: Trace, later: Trace) {
+  require later.comes_after(earlier)
+  claim if earlier.owes_members() { later.owes_members() }
+
+  prove every at in 0..earlier.nodes.size {
+    not earlier.is_member_at(at) or later.is_member_at(at)
+  } by {
+    member_has_role(earlier, at)
+    member_has_role(later, at)
+  }
+}
+
+proof fn joint_verdict_is_final(earlier: Trace, later: Trace) {
+  require later.comes_after(earlier), not earlier.hangs_jointly_on_lookups()
+  claim later.joint_verdict() == earlier.joint_verdict()
+
+  joint_bounds_only_tighten(earlier, later)
+  members_count_once(later)
+  prove later.joint_least() <= later.joint_most()
+}
