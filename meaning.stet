@@ -239,7 +239,6 @@ pub proof fn every_joint_filling_is_possible(trace: Trace, filling: Truth) {
     if trace.is_member_at(at) { truth.of(at) == truth.of(unit) }
   } by {
     member_has_role(trace, at)
-    prove is_alike_at(truth, filling, unit, at)
   }
 
   prove trace.is_possible_jointly(truth)

@@ -181,21 +181,11 @@ proof fn one_joint_gain(earlier: Trace, later: Trace, node: Int) {
   claim 0
     <= later.outsider_amount(node) - earlier.outsider_amount(node)
     <= gain(earlier, later, node)
-
-  member_has_role(earlier, node)
-  member_has_role(later, node)
 }
 
 proof fn members_stay_owed(earlier: Trace, later: Trace) {
   require later.comes_after(earlier)
   claim if earlier.owes_members() { later.owes_members() }
-
-  prove every at in 0..earlier.nodes.size {
-    not earlier.is_member_at(at) or later.is_member_at(at)
-  } by {
-    member_has_role(earlier, at)
-    member_has_role(later, at)
-  }
 }
 
 proof fn joint_verdict_is_final(earlier: Trace, later: Trace) {
