@@ -21,6 +21,23 @@ Parent
 …
 ```
 
+To ask what a parent owns with its associates, or what a family owns, name each related party with `--person` or `--company`. The parent is optional.
+```sh
+cargo run -- sample.txt Bakery 3/4 10 Apex --company Freight --person Ann
+```
+```text
+Looking up Bakery
+Looking up Mills
+Together: 95.0000% to 100.0000%, above the threshold
+  company Apex: 53.1250%
+    22.5000% by Apex > Mills > Bakery
+    20.0000% by Apex > Bakery
+  company Freight: 25.0000%
+    20.0000% by Freight > Bakery
+  person Ann: 16.8750%
+…
+```
+
 ## Use it
 Add `stet_holdings = { path = "dist/rust" }` to your dependencies. `cargo doc` describes each type.
 ```rust
@@ -41,7 +58,7 @@ fn main() -> Result<(), Box<dyn std::error::Error>> {
     let mut trace = Trace::new(&Question {
         business: "Bakery".into(),
         parent: Some("Apex".into()),
-        related: vec![],
+        related: vec![], // Any parties to count together with it, as below.
         threshold: Threshold { numerator: 1, denominator: 2 },
     })?;
 
@@ -65,35 +82,50 @@ fn main() -> Result<(), Box<dyn std::error::Error>> {
 - A register that lists more than was issued is wholly unresolved, however small the excess. If rounded percentages cover every holder, you can give their sum as the shares issued, such as 10,001 for 66.67%, 16.67% and 16.67%.
 - A company is an ultimate holder only if you answer `Ownerless`. An empty register means that its shareholders are missing.
 
+### Related parties
+Adding up separate answers counts some shares twice. So name the parties in one question, as in `related: vec![Party::Company("Freight".into()), Party::Person("Ann".into())]`. They and any parent are its *members*.
+- **You decide who is related.** The library doesn't check that, or look for relations. All of a member company's share counts, whoever owns the company.
+- The trace stops at each member company, so a share is credited to the first member that it reaches on its way up. Anybody may own that company, so its share stays in every other holder's upper bound, the parent's too.
+- The report's `joint` has the joint bounds, their verdict and the members, or is `None` if nobody is related. Look at each member's `listing`, as you would the parent's. A person's may be `OnlyAsCompany`.
+- `is_settled` is then about the joint verdict alone. More lookups may still decide the parent's own, or a holder's.
+- `Trace::new` fails with a `BadMember` if a member is named twice, or is the business. A person and a company with one id are different parties.
+
 ### When a share is exact
 Rounding that can't be a holder's is left out of its upper bound, once no company is unanswered. So a partner in a plain 50/50 venture is cleared, however unevenly the other side divides. The parent's two bounds, or any ultimate holder's if no parent is named, are both its exact share when all of these hold:
-- Every company that has been met, apart from the parent, is answered as ownerless or with a complete register, and there's no closed circle.
+- Every company that has been met, apart from the members, is answered as ownerless or with a complete register, and there's no closed circle.
 - None of the holder's chains passes through a company in a loop. Loops elsewhere don't matter.
 - Along each of its chains, from the business upward, every step comes to a whole number of the 10^18 units.
 - It isn't a person with 1% or less of some register.
+
+With related parties, the promise is about the joint bounds instead. Both are the exact share when all four hold for every member.
 
 A holder whose own share is rounded on the way may stay undecided, as 75% of a third does against a threshold of 1/4.
 
 ## What's proved
 For any registers, recorded in any order:
-- A report's attributed, unresolved and rounding shares add up to exactly the whole. The attributed share is the sum of the listed lower bounds, and the unresolved share is the sum of the listed gaps.
+- A report's attributed, unresolved and rounding shares add up to exactly the whole. The attributed share is the sum of the parent's and the ultimate holders' lower bounds and what has reached the related companies. The unresolved share is the sum of the listed gaps.
 - A report has a parent just if the question named one, and it's that company. It lists each ultimate holder that has been met, once, and each gap that holds a share.
-- A report calls the parent listed exactly when a recorded register names that company, and listed only as a person exactly when none does but one names a person with its id.
+- A report calls a member listed exactly when a recorded register names that party, and listed only as the other kind exactly when none does but one names the other kind of party with its id.
+- A question is refused just when it names a member twice, or the business as a member. A trace never asks for a member company, and refuses its answer.
+- A report has joint bounds just if the question named a related party. The lower is exactly the sum of the members' shares, and no part of the business is in two of those. The upper is the whole, less what other ultimate holders are credited with, and less the rounding if it's left out for every member.
 - Each holder's true share is within its bounds, loops included, whoever turns out to hold the shares that are missing or not yet looked up. That covers the parent, ultimate holders who haven't been found, and bounds that leave the rounding out. A true share is one that solves the ownership equations of the registers that add up, which are taken to be correct. Those equations have a solution however the gaps are filled.
-- Bounds never widen. A holder who has just been found is within the earlier bounds for unseen holders.
-- A holder is declared above the threshold, or at or below it, exactly when both bounds agree.
-- Once `is_settled` is true, no answers change the parent's verdict, or any holder's if no parent was named. It's false just when one of those is undecided, and would be decided if its lower bound rose by the whole waiting share, or its upper bound fell by that and any rounding that the trace could still rule out.
+- What the members own together is within the joint bounds, in the same sense. They're taken to own all of each member company.
+- Bounds never widen, and nor do joint ones. A holder who has just been found is within the earlier bounds for unseen holders.
+- A holder is declared above the threshold, or at or below it, exactly when both bounds agree. So are the members together.
+- Once `is_settled` is true, no answers change the verdicts that the question asks for: the joint one if it named related parties, or else the parent's, or every holder's if it named nobody. It's false just when one of those is undecided, and would be decided if its lower bound rose by the whole waiting share, or its upper bound fell by that and any rounding that the trace could still rule out.
 - Once a company's answer is recorded, that trace never asks for the company again, and refuses a second answer.
 - Shares that a register leaves out become a gap, which never shrinks or turns into a holder.
 - Each new company in a register that adds up waits for a lookup. Of those that are waiting, the next is one that holds the largest share so far.
 - No call panics, so no index or overflow can close a trace, and `record` and `report` always come to an end. That leaves out running out of memory.
 
 ## What's only tested
-Every step of 7,000 generated groups is compared with exact arithmetic, both in the order of `next_lookup` and in a shuffled one. Their registers include some that can't be true, and some with lines of no shares.
+Every step of 10,000 generated groups, 3,000 of them with related parties, is compared with exact arithmetic, both in the order of `next_lookup` and in a shuffled one. Their registers include some that can't be true, and some with lines of no shares.
 - That the bounds are tight: each holder and waiting company has all the share that leads to it, apart from rounding, and with ordinary stakes little is lost to that.
 - That rounding is left out when it should be, so that both bounds are the exact share under the four conditions above.
-- That a real group's ownership, worked out separately, is one of the solutions that the proof covers. This uses 600 groups with small stakes.
+- That a real group's ownership, worked out separately, is one of the solutions that the proof covers. This uses 600 groups with small stakes, both for each holder and for some members together.
 - That when `is_settled` is false, some real answers do change a verdict.
+- That naming people changes nobody's own bounds, nor the next lookup.
+- That a report lists every member, in the order named, and that a refused question's error gives the right id.
 - That a report's holders and gaps come largest first, and that unlisted shares are reported under the right company.
 - The chains, which are compared with a search of every chain, and followed through the registers. Where there are loops, only a holder's first chain is sure to be its largest, and others may be missed.
 - The Rust caller in hosts/rust.
@@ -102,3 +134,5 @@ The proofs stop at the library's edge. What Rust passes in, such as a threshold 
 
 ## Speed
 Loops are summed at once and not lap by lap, so one that hardly leaks costs no more than any other. On one core, 10,000 lookups in a tree or a ring take under half a second in all, and 100,000 in a tree take 60 to 90 s. A company with 100,000 people in its register and 300 cross-holdings takes about half a second. The slow case is a group that's all one tangle of loops: 300 companies take 0.05 s, 1,500 take 6 s, and 2,400 take 30 s and 85 MB. hosts/rust/tests/large.rs has these cases. Every company that holds shares in a tangle adds to its cost, even before it's looked up, but people with 1% or less add little.
+
+A question with 100,000 related parties in one register takes about a quarter of a second. Each call of `is_settled` looks at them all, so 10,000 lookups with 40,000 related people take the case tool about 11 s.

@@ -21,6 +21,12 @@ fn it_finds_the_ultimate_holders_if_no_parent_is_named() {
 }
 
 #[test]
+fn it_counts_related_parties_with_the_parent() {
+    let args = "sample.txt Bakery 3/4 10 Apex --company Freight --person Ann";
+    assert_eq!(printed(args), include_str!("together.txt"));
+}
+
+#[test]
 fn a_bad_question_gets_no_report() {
     for args in ["sample.txt Bakery 50% 10", "sample.txt Bakery 1/2 10 Bakery", "sample.txt"] {
         let output = case_tool(args);
