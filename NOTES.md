@@ -1,7 +1,7 @@
 # Notes
 
 ## Open questions
-None.
+- **Should a register that falls short by a thousandth or less be adjusted too?** The ticket on rounding says "within a thousandth", which covers both sides, though all of its cases list too many. But a shortfall can't be told from a small holder who is missing, and adjusting it would share that holder's stake among the others, against rule 5 and SPEC.md. With 10,000 issued, Apex 5,000 and Ann 4,995, Apex would be declared above a half, though it may own just half. The ticket doesn't name that rule, so it stands, and only an excess is adjusted. The price is that three stakes of 33.33% leave 0.01% unresolved. To adjust those too, the owner would have to make an exception to rule 5 and SPEC.md.
 
 ## What must always hold
 1. Attributed, unresolved and rounding shares add up to exactly the whole.
@@ -15,6 +15,8 @@ None.
 9. A report calls a member (the parent or a related party) listed exactly when a recorded register names that party.
 10. No part of the business counts twice. The joint lower bound is exactly the sum of the members' credited shares.
 11. What the members really own together is never outside the joint bounds, loops included, whoever holds the shares that are missing.
+12. An adjusted register gives just the bounds, verdicts, chains and lookups that it would give with its total as the number issued. The stakes that result are taken to be correct, in rules 2 and 11 too.
+13. The report lists a company as adjusted exactly when its register was.
 
 ## Other rules
 - Ownership is a share of the capital, multiplied along each chain. Votes and control aren't considered.
@@ -23,7 +25,8 @@ None.
 - The joint upper bound is the whole, less what's credited to ultimate holders who aren't members, and less the rounding if it's left out for every member.
 - A report has joint bounds and a list of members only if the question names a related party. A parent alone gets neither.
 - A holder exactly at the threshold is at or below it.
-- A register that lists more than was issued is wholly unresolved, however small the excess.
+- An adjusted company is listed even if no share has reached it, or its register closes a circle.
+- The case tool prints the adjusted companies after the gaps.
 - Where there are loops, only a holder's first chain is sure to be its largest. Asking for more chains finds more of the others. Chains don't affect the bounds.
 - Shares that a company holds in itself are left out of its total, like any other loop.
 - A share that ends in a circle of companies with no outside owner is unresolved. It may be anybody's, so it stays in every upper bound. It's reported at the company whose register closed the circle. A circle that leaks less than 10^-18 a lap may be reported that way too.
