@@ -15,6 +15,7 @@ pub const party_count = 8
 pub data Line { holder: Int, shares: Int, is_listed: Bool }
 
 // Whether the registry tells the truth about a company, or else what's wrong with its answer.
+// With `one_too_many`, its excess is one share more than could be adjusted.
 pub type Filing = sound | unavailable | one_too_many | negative_line | none_issued
 
 // A former holder is still in the register, with no shares.
@@ -116,6 +117,9 @@ pub fn number_of(id: Str) -> Int { id.to_int() else panic("an id is a number") }
 
 fn Company.issued(self) -> Int { @lines.sum(line => line.shares) }
 
+// A thousandth of the shares issued is one in 1,001 of the total that's then listed.
+fn most_excess(total: Int) -> Int { total / 1001 }
+
 pub fn Company.answer(self) -> Answer {
   listed = @lines.filter(line => line.is_listed)
   var holdings = listed.map(line => Holding { holder: party(line.holder), shares: line.shares })
@@ -127,7 +131,10 @@ pub fn Company.answer(self) -> Answer {
     :sound if @lines.is_empty() => :ownerless
     :sound => :register(Register { issued: @issued(), holdings })
     :unavailable => :unavailable
-    :one_too_many => :register(Register { issued: listed.sum(line => line.shares) - 1, holdings })
+    :one_too_many => {
+      total = listed.sum(line => line.shares)
+      :register(Register { issued: total - most_excess(total) - 1, holdings })
+    }
     :negative_line => {
       holdings.push(Holding { holder: party(party_count - 1), shares: -1 })
       :register(Register { issued: @issued(), holdings })

@@ -47,7 +47,8 @@ pub type Reason =
   | unavailable
   // The register doesn't say who holds some of the shares.
   | unlisted_holders
-  // The register has a negative number, no issued shares, or more held than issued.
+  // The register has a negative number, no issued shares, or more held than issued, and by too
+  // much to be adjusted.
   | impossible_register
   // The company is in a circle of companies that own all of each other.
   | closed_loop
@@ -276,10 +277,9 @@ export fn Trace.record(edit self, company: Str, answer: Answer) fails Unwanted {
   // No company that's met is given up on without a lookup.
   claim every node in @nodes[old @nodes.size..] { node.is_new() }
 
-  // A register that adds up is followed as it stands, and what it leaves out becomes a gap.
+  // A register that adds up or is adjusted is followed, and what it leaves out becomes a gap.
   claim if succeeds and answer is :register(register) and register.tally() is some(tally) {
-    @network.owners[@node_of[:company(company)]] is some(split)
-      and @is_as_filed(split, register.issued, tally)
+    @network.owners[@node_of[:company(company)]] is some(split) and @is_as_filed(split, tally)
   }
 
   // The bounds rest on what's on file, so nothing else gets there, and the question stays the same.
@@ -318,7 +318,7 @@ export fn Trace.record(edit self, company: Str, answer: Answer) fails Unwanted {
 
   role: Role = match answer {
     :register(register) => if register.tally() is some(tally) {
-      split = @split_for(at, register.issued, tally)
+      split = @split_for(at, tally)
       match @network.connect(at, split, @pool_small_holders(at, split)) {
         :passed_on => :passed_on
         :closed_loop => :unresolved(:closed_loop)
@@ -352,11 +352,11 @@ spec fn Node.is_new(self) -> Bool {
 }
 
 // Returns how a company is divided, and adds nodes for new holders and for any unlisted shares.
-fn Trace.split_for(edit self, company: Size, issued: Int, tally: Tally) -> Split {
-  proved require company < @nodes.size and @nodes[company].party is :company(_) and issued > 0
+fn Trace.split_for(edit self, company: Size, tally: Tally) -> Split {
+  proved require company < @nodes.size and @nodes[company].party is :company(_) and tally.total > 0
   proved require tally.unlisted >= 0 and every _, shares in tally.held { shares > 0 }
-  proved require tally.held.values().sum() + tally.unlisted == issued
-  claim @extends(old self) and @is_as_filed(result, issued, tally) and result.is_complete()
+  proved require tally.held.values().sum() + tally.unlisted == tally.total
+  claim @extends(old self) and @is_as_filed(result, tally) and result.is_complete()
   claim every stake in result.stakes { stake.owner < @nodes.size }
   claim every at, known in @network.owners { known == ((old @network.owners).get(at) else none) }
   claim every node in @nodes[old @nodes.size..] { node.is_new() }
@@ -376,12 +376,12 @@ fn Trace.split_for(edit self, company: Size, issued: Int, tally: Tally) -> Split
   }
 
   // allow(slow-guard): it only looks at each stake once, as the loop above does.
-  Split { stakes, total: issued }
+  Split { stakes, total: tally.total }
 }
 
 // The split has a stake for each holder, and then one for any unlisted shares, which is a gap's.
-spec fn Trace.is_as_filed(self, split: Split, issued: Int, tally: Tally) -> Bool {
-  split.total == issued
+spec fn Trace.is_as_filed(self, split: Split, tally: Tally) -> Bool {
+  split.total == tally.total
     and split.stakes.size == tally.held.size + (if tally.unlisted > 0 { 1 } else { 0 })
     and (every at, entry in tally.held.entry_list() {
       @node_of.get(entry.key) == split.stakes[at].owner and split.stakes[at].weight == entry.value

@@ -16,7 +16,9 @@ pub fn Party.id(self) -> Str {
 pub data Holding { holder: Party, shares: Int }
 
 // A company's shareholders. `issued` counts all of its shares, including any whose holders aren't
-// listed. If the registry gives percentages, scale them, as in 2,550 of 10,000 for 25.5%.
+// listed. If the registry gives percentages, scale them, as in 2,550 of 10,000 for 25.5%. If the
+// lines exceed `issued` by a thousandth of it or less, the register is adjusted: it's followed as
+// if their total were the number issued.
 pub data Register { issued: Int, holdings: List<Holding> }
 
 // The result of one lookup.
@@ -105,19 +107,46 @@ pub fn Watchlist.listing_of(self, party: Party) -> Listing {
   }
 }
 
-// A register that adds up. Each holder has one entry, and holds at least one share.
-pub data Tally { held: Map<Party, Int>, unlisted: Int }
+pub spec fn Register.listed(self) -> Int { @holdings.sum(holding => holding.shares) }
 
-// Adds up each holder's lines. Returns none if the register can't be true.
+// The lines come to more than was issued, but by so little that it's put down to rounding. A
+// shortfall never is, however small, since those shares may be a missing holder's.
+pub spec fn Register.is_adjusted(self) -> Bool {
+  @holdings.all(holding => holding.shares >= 0)
+    and 0 < @issued < @listed() <= Int.max_value()
+    and (@listed() - @issued) * 1000 <= @issued
+}
+
+// The number that each line's shares are out of.
+fn Register.total(self) -> Int {
+  claim result == if @is_adjusted() { @listed() } else { @issued }
+
+  var listed = 0
+  for holding in @holdings {
+    if holding.shares < 0 { return @issued }
+    listed = listed.checked_add(holding.shares) else return @issued
+  }
+
+  if 0 < @issued < listed and listed - @issued <= @issued / 1000 { listed } else { @issued }
+}
+
+// A register that adds up to `total`. Each holder has one entry, and holds at least one share.
+pub data Tally { total: Int, held: Map<Party, Int>, unlisted: Int }
+
+// Adds up each holder's lines. Returns none if the register can't be true, even once it's adjusted.
 pub fn Register.tally(self) -> Tally? {
   claim never panics
   claim (result is not none)
-    == (@issued > 0
-      and @holdings.all(holding => holding.shares >= 0)
-      and @holdings.sum(holding => holding.shares) <= @issued)
+    == (@is_adjusted()
+      or (@issued > 0 and @holdings.all(holding => holding.shares >= 0) and @listed() <= @issued))
   claim if result is some(tally) {
-    tally.unlisted == @issued - @holdings.sum(holding => holding.shares)
-      and tally.held.values().sum() + tally.unlisted == @issued
+    tally.total == (if @is_adjusted() { @listed() } else { @issued })
+      and tally.held.values().sum() + tally.unlisted == tally.total
+  }
+
+  // **Missing stays missing,** however few the shares, and nobody's stake is larger than was filed.
+  claim if result is some(tally) {
+    tally.unlisted == max(@issued - @listed(), 0) and tally.total >= @issued
   }
 
   claim if result is some(tally) {
@@ -132,12 +161,14 @@ pub fn Register.tally(self) -> Tally? {
   }
 
   if @issued <= 0 { return none }
-  var held = Map<Party, Int>(), unlisted = @issued
+
+  total = @total()
+  var held = Map<Party, Int>(), unlisted = total
   for holding in @holdings {
     if not 0 <= holding.shares <= unlisted { return none }
     unlisted -= holding.shares
     if holding.shares > 0 { held.get_or_insert(holding.holder, 0) += holding.shares }
   }
 
-  Tally { held, unlisted }
+  Tally { total, held, unlisted }
 }

@@ -187,12 +187,12 @@ test "a question may be settled before the parent is listed" {
 }
 
 test "a register lists the parent whether or not it adds up" {
-  issued = each(10_000, 10_001)
+  issued = each(9_990, 10_000, 10_001)
   var trace = shop_trace(parent: "Apex")
   trace.record("Shop", owned_by([("Apex", 6667), ("ann", 1667), ("bo", 1667)], issued))
   report = trace.report()
   expect report.parent_listing == :listed
-  if issued == 10_000 {
+  if issued == 9_990 {
     expect report.unresolved == whole
     expect report.parent?.bounds == between(0, 100) and report.parent?.verdict == :undecided
   } else {

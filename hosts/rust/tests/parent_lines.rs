@@ -48,7 +48,7 @@ fn a_parent_that_is_listed_as_a_person_gets_a_warning() {
 #[test]
 fn a_parent_in_a_register_that_does_not_add_up_gets_no_warning() {
     let registry =
-        ["register Bakery 10000", "company Apex 6667", "person Ann 1667", "person Bo 1667"];
+        ["register Bakery 9990", "company Apex 6667", "person Ann 1667", "person Bo 1667"];
     assert_eq!(
         parent_lines("excess.txt", "Apex", &registry),
         ["  Apex: 0.0000% to 100.0000%, undecided"]
