@@ -68,6 +68,7 @@ pub type Trace {
   network: Network,
   // Looks for the members in every register that's recorded, whether or not it adds up.
   watchlist: Watchlist,
+  adjusted: List<Adjustment> = [],
 }
   claim @nodes.size == @network.owners.size
   claim every party, at in @node_of { at < @nodes.size and @nodes[at].party == party }
@@ -166,6 +167,7 @@ export fn Trace.new(question: Question) -> Trace fails BadMember {
       and result.network.owners.all(known => known is none)
       and result.nodes.all(node => node.role != :ultimate)
       and result.watchlist.lines.is_empty()
+      and result.adjusted.is_empty()
   }
 
   question.check()
@@ -271,6 +273,16 @@ export fn Trace.record(edit self, company: Str, answer: Answer) fails Unwanted {
       old @watchlist.lines
     }
 
+  // **No silent adjustment.** The company joins the end of the list just if its register is
+  // adjusted.
+  claim if succeeds and answer is :register(register) and register.is_adjusted() {
+    @adjusted
+      == old @adjusted
+        + [Adjustment { company, listed: register.listed(), issued: register.issued }]
+  } else {
+    @adjusted == old @adjusted
+  }
+
   // Each answer gives the company the role that it should.
   claim if succeeds { @nodes[@node_of[:company(company)]].role.suits(answer) }
 
@@ -318,6 +330,10 @@ export fn Trace.record(edit self, company: Str, answer: Answer) fails Unwanted {
 
   role: Role = match answer {
     :register(register) => if register.tally() is some(tally) {
+      if tally.total != register.issued {
+        @adjusted.push(Adjustment { company, listed: tally.total, issued: register.issued })
+      }
+
       split = @split_for(at, tally)
       match @network.connect(at, split, @pool_small_holders(at, split)) {
         :passed_on => :passed_on
@@ -450,6 +466,7 @@ fn Trace.node_for(edit self, party: Party, role: Role) -> Size {
 spec fn Trace.extends(self, earlier: Trace) -> Bool {
   @question == earlier.question
     and @watchlist.lines == earlier.watchlist.lines
+    and @adjusted == earlier.adjusted
     and earlier.nodes.is_prefix_of(@nodes)
     and earlier.network.flow.amounts.is_prefix_of(@network.flow.amounts)
     and @network.flow.rounding == earlier.network.flow.rounding

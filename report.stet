@@ -23,6 +23,10 @@ pub data Finding {
 // A share of the business that hasn't been traced above a company.
 pub data Gap { company: Text, reason: Reason, share: Share }
 
+// A company whose register listed up to a thousandth more shares than were issued. That was put
+// down to rounding, and it was followed as if `listed` had been issued.
+pub data Adjustment { company: Text, listed: Int, issued: Int }
+
 pub data Report {
   // What the members own together, if the question named any related parties.
   joint: Joint?,
@@ -46,6 +50,8 @@ pub data Report {
   // What was lost by rounding each part down. Once no company is unanswered, it's left out of the
   // upper bounds of those who can't own any of it.
   rounding: Share,
+  // The companies whose registers were adjusted, in the order recorded.
+  adjusted: List<Adjustment>,
 }
 
 // Returns what's known so far, with up to `max_chains` chains for each holder. It can be called at
@@ -83,6 +89,8 @@ export fn Trace.report(self, max_chains: Size = 3) -> Report {
   // **No silent miss.** The parent is called listed exactly when a recorded register names it.
   claim result.parent_listing
     == @question.parent.map(id => listing_in(@watchlist.lines, :company(id)))
+
+  claim result.adjusted == @adjusted
 
   // **True bounds,** and verdicts that come from them.
   claim every finding in result.holders { @is_right(finding, :ultimate) }
@@ -152,6 +160,7 @@ export fn Trace.report(self, max_chains: Size = 3) -> Report {
     attributed: totals.ultimate + totals.parent + totals.related,
     unresolved: totals.waiting + totals.stuck,
     rounding: @network.flow.rounding,
+    adjusted: @adjusted,
   }
 }
 
