@@ -1,6 +1,6 @@
 //! Prints a report for an auditor.
 use stet_holdings::{
-    Bounds, Chain, Finding, Joint, Listing, Party, Reason, Report, Verdict, WHOLE,
+    Adjustment, Bounds, Chain, Finding, Joint, Listing, Party, Reason, Report, Verdict, WHOLE,
 };
 
 /// The smallest share that's printed, which is 0.0001%.
@@ -39,6 +39,10 @@ pub fn print_report(report: &Report) {
             Reason::ClosedLoop => "in a loop with no outside owner",
         };
         println!("  {} at {}: {why}", percent(steps), gap.company);
+    }
+
+    for Adjustment { company, listed, issued } in &report.adjusted {
+        println!("Adjusted {company}: {listed} shares listed, {issued} issued");
     }
 }
 
