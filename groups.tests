@@ -18,8 +18,9 @@ pub data Line { holder: Int, shares: Int, is_listed: Bool }
 // With `one_too_many`, its excess is one share more than could be adjusted.
 pub type Filing = sound | unavailable | one_too_many | negative_line | none_issued
 
-// A former holder is still in the register, with no shares.
-pub data Company { lines: List<Line>, former_holder: Int?, filing: Filing }
+// A former holder is still in the register, with no shares. A sound register may give too few
+// shares as issued, so that it lists an `excess` that's small enough to be adjusted.
+pub data Company { lines: List<Line>, former_holder: Int?, filing: Filing, excess: Int = 0 }
 
 // Of the companies that are waiting, a caller that ignores `next_lookup` takes its favorite.
 pub data Group {
@@ -95,6 +96,25 @@ pub fn Group.with_small_holders(self, count: Int) -> Group {
   group
 }
 
+// Gives most of the complete registers an excess, which is often the least or the most that it can
+// be.
+pub fn Group.with_excesses(self, seed: u64) -> Group {
+  var rng = random.new(seed + 2_000_000), group = copy self
+  for edit company in group.companies {
+    if company.filing != :sound or company.lines.is_empty() { continue }
+    if company.lines.any(line => not line.is_listed) { continue }
+
+    if most_excess(company.issued()) == 0 {
+      for edit line in company.lines { line.shares *= 1001 }
+    }
+
+    most = most_excess(company.issued())
+    company.excess = rng.choice([0, 1, 1 + rng.below(most), most]) else never
+  }
+
+  group
+}
+
 // Names from one to three related parties, of either kind.
 pub fn Group.with_related(self, seed: u64) -> Group {
   var rng = random.new(seed + 1_000_000)
@@ -115,7 +135,7 @@ pub fn party(number: Int) -> Party {
 
 pub fn number_of(id: Str) -> Int { id.to_int() else panic("an id is a number") }
 
-fn Company.issued(self) -> Int { @lines.sum(line => line.shares) }
+pub fn Company.issued(self) -> Int { @lines.sum(line => line.shares) }
 
 // A thousandth of the shares issued is one in 1,001 of the total that's then listed.
 fn most_excess(total: Int) -> Int { total / 1001 }
@@ -129,7 +149,7 @@ pub fn Company.answer(self) -> Answer {
 
   match @filing {
     :sound if @lines.is_empty() => :ownerless
-    :sound => :register(Register { issued: @issued(), holdings })
+    :sound => :register(Register { issued: @issued() - @excess, holdings })
     :unavailable => :unavailable
     :one_too_many => {
       total = listed.sum(line => line.shares)

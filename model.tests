@@ -1,9 +1,10 @@
 // Compares every step of tracing a generated group with the exact answer.
 
 import ./groups {
-  Group, Order, Step, company_count, complete_group, number_of, party, party_count, random_group,
+  Company, Group, Order, Step, company_count, complete_group, number_of, party, party_count,
+  random_group,
 }
-import ./holdings { Chain, Finding, Reason, Report, Trace }
+import ./holdings { Adjustment, Chain, Finding, Reason, Report, Trace }
 import ./registry { Answer, Holding, Register }
 import ./shares { Bounds, Threshold, Verdict, whole }
 
@@ -193,6 +194,13 @@ fn Group.expect_listed(self, report: Report, fetched: [Int]) {
   expect report.gaps.map(gap => -gap.share).is_sorted()
 }
 
+fn Group.adjustments(self, fetched: [Int]) -> List<Adjustment> {
+  fetched.filter(number => @companies[number].excess > 0).map(number => {
+    listed = @companies[number].issued()
+    Adjustment { company: "{number}", listed, issued: listed - @companies[number].excess }
+  })
+}
+
 fn is_within(inner: Bounds, outer: Bounds) -> Bool {
   outer.lower <= inner.lower and inner.upper <= outer.upper
 }
@@ -237,6 +245,7 @@ fn Group.trace_checked(self, order: Order) -> Report {
     @expect_right_jointly(reports[at], step.fetched)
     @expect_listed(reports[at], step.fetched)
     @expect_waiting(step, reports[at])
+    expect reports[at].adjusted == @adjustments(step.fetched)
     if at > 0 { expect_no_looser(reports[at - 1], reports[at]) }
   }
 
@@ -330,6 +339,37 @@ test "naming people changes nobody's own bounds, nor the next lookup" {
     expect Report { ..step.trace.report(), joint: report.joint } == report
     expect step.trace.next_lookup() == unnamed[at].trace.next_lookup()
   }
+}
+
+// These are of every kind too, and half of them have related parties.
+fn adjusted_group(seed: Int) -> Group {
+  group = related_group(seed).with_excesses(u64(seed))
+  if seed % 8 < 4 { group } else { Group { ..group, related: [] } }
+}
+
+test "with adjusted registers, the bounds hold of the stakes that result" {
+  _ = adjusted_group(each(0..1000)).trace_checked(each(Order.all))
+}
+
+test "adjusted registers give just what they would with their totals as the numbers issued" {
+  order = each(Order.all)
+  var found = 0
+  for seed in 0..1000 {
+    group = adjusted_group(seed)
+    steps = group.steps(order)
+    companies = group.companies.map(company => Company { ..company, excess: 0 })
+    mended = Group { ..group, companies }.steps(order)
+    expect steps.size == mended.size
+    for at, step in steps {
+      expect Report { ..step.trace.report(), adjusted: [] } == mended[at].trace.report()
+      expect step.trace.next_lookup() == mended[at].trace.next_lookup()
+      expect step.trace.is_settled() == mended[at].trace.is_settled()
+    }
+
+    if steps[steps.size - 1].trace.report(0).adjusted.size > 1 { found += 1 }
+  }
+
+  expect found >= 100
 }
 
 // Nobody's register lists this person.
