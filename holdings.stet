@@ -326,14 +326,10 @@ export fn Trace.record(edit self, company: Str, answer: Answer) fails Unwanted {
   if @nodes[at].role == :related { fail :related_party(company) }
   if @nodes[at].role != :unresolved(:not_looked_up) { fail :already_answered(company) }
 
-  if answer is :register(register) { @watchlist.read(register) }
+  if answer is :register(register) { @watchlist.read(register.holdings) }
 
   role: Role = match answer {
     :register(register) => if register.tally() is some(tally) {
-      if tally.total != register.issued {
-        @adjusted.push(Adjustment { company, listed: tally.total, issued: register.issued })
-      }
-
       split = @split_for(at, tally)
       match @network.connect(at, split, @pool_small_holders(at, split)) {
         :passed_on => :passed_on
@@ -347,6 +343,9 @@ export fn Trace.record(edit self, company: Str, answer: Answer) fails Unwanted {
   }
 
   @nodes[at].role = role
+  if answer is :register(register) and register.adjusted_total() is some(listed) {
+    @adjusted.push(Adjustment { company, listed, issued: register.issued })
+  }
 }
 
 spec fn Role.suits(self, answer: Answer) -> Bool {

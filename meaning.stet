@@ -151,6 +151,24 @@ pub proof fn bounds_only_tighten(earlier: Trace, later: Trace, node: Int) {
   gains_were_waiting(earlier, later, node, later.nodes.size)
 }
 
+// **Adjusting is just mending by hand.** An adjusted register leaves a trace as it would with its
+// total as the number issued, apart from the list of adjusted companies. This is only here to be
+// proved, since a lemma can't call `record`.
+pub fn adjusting_is_mending(
+  trace: Trace,
+  company: Str,
+  filed: Register,
+  total: Int,
+) -> ProofOnly<Bool> {
+  claim succeeds == trace.is_waiting_for(company)
+  claim if succeeds and filed.is_adjusted() and total == filed.listed() { result }
+
+  var adjusted = copy trace, mended = copy trace
+  adjusted.record(company, :register(filed))
+  mended.record(company, :register(Register { ..filed, issued: total }))
+  proof_only(identical(Trace { ..adjusted, adjusted: trace.adjusted }, mended))
+}
+
 // With no related parties, the question is about the parent, or else about every node and those
 // that haven't been met.
 spec fn Trace.asks_about(self, node: Int) -> Bool {

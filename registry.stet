@@ -78,11 +78,11 @@ pub fn Watchlist.new(parties: [Party]) -> Watchlist {
   Watchlist { seen }
 }
 
-pub fn Watchlist.read(edit self, register: Register) {
-  claim @lines == old @lines + register.holdings
+pub fn Watchlist.read(edit self, lines: [Holding]) {
+  claim @lines == old @lines + lines
   claim every party: Party { @has(party) == (old self).has(party) }
 
-  for line in register.holdings {
+  for line in lines {
     edit seen = @seen.get(line.holder.id()) else continue
     match line.holder {
       :person(_) => seen.as_person = true
@@ -90,7 +90,7 @@ pub fn Watchlist.read(edit self, register: Register) {
     }
   }
 
-  @lines = proof_only(@lines + register.holdings)
+  @lines = proof_only(@lines + lines)
 }
 
 pub fn Watchlist.listing_of(self, party: Party) -> Listing {
@@ -117,17 +117,18 @@ pub spec fn Register.is_adjusted(self) -> Bool {
     and (@listed() - @issued) * 1000 <= @issued
 }
 
-// The number that each line's shares are out of.
-fn Register.total(self) -> Int {
-  claim result == if @is_adjusted() { @listed() } else { @issued }
+// Returns the total of the lines, if it's to be taken as the number issued.
+pub fn Register.adjusted_total(self) -> Int? {
+  claim (result is not none) == @is_adjusted()
+  claim if result is some(total) { total == @listed() }
 
   var listed = 0
   for holding in @holdings {
-    if holding.shares < 0 { return @issued }
-    listed = listed.checked_add(holding.shares) else return @issued
+    if holding.shares < 0 { return none }
+    listed = try listed.checked_add(holding.shares)
   }
 
-  if 0 < @issued < listed and listed - @issued <= @issued / 1000 { listed } else { @issued }
+  if 0 < @issued < listed and listed - @issued <= @issued / 1000 { listed } else { none }
 }
 
 // A register that adds up to `total`. Each holder has one entry, and holds at least one share.
@@ -160,11 +161,21 @@ pub fn Register.tally(self) -> Tally? {
     }
   }
 
-  if @issued <= 0 { return none }
+  tally_of(@holdings, @adjusted_total() else @issued)
+}
 
-  total = @total()
+fn tally_of(holdings: [Holding], total: Int) -> Tally? {
+  if total <= 0 { return none }
   var held = Map<Party, Int>(), unlisted = total
-  for holding in @holdings {
+  for at, holding in holdings {
+    invariant unlisted - holdings[at..].sum(each => each.shares)
+      == total - holdings.sum(each => each.shares)
+    invariant holdings[..at].all(each => each.shares >= 0)
+    invariant every party: Party {
+      (held.get(party) else 0)
+        == holdings[..at].sum(each => if each.holder == party { each.shares } else { 0 })
+    }
+
     if not 0 <= holding.shares <= unlisted { return none }
     unlisted -= holding.shares
     if holding.shares > 0 { held.get_or_insert(holding.holder, 0) += holding.shares }
