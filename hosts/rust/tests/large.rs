@@ -69,6 +69,24 @@ fn a_register_of_many_related_parties() {
 }
 
 #[test]
+fn an_adjusted_register_of_many_people() {
+    let people = scaled(100_000);
+    let started = Instant::now();
+    let threshold = Threshold { numerator: 1, denominator: 2 };
+    let question = Question { business: "0".into(), parent: None, related: vec![], threshold };
+    let mut trace = Trace::new(&question).unwrap();
+    let holdings = (0..people).map(|each| person(each, 1001)).collect();
+    let (listed, issued) = (people as i64 * 1001, people as i64 * 1000);
+    trace.record("0", &Answer::Register(Register { issued, holdings })).unwrap();
+
+    let report = trace.report(3).unwrap();
+    println!("adjusted: 1 lookup in {:.2?}", started.elapsed());
+    assert_eq!(report.holders.len(), people);
+    assert_eq!(report.attributed + report.rounding, WHOLE);
+    assert_eq!(report.adjusted, [Adjustment { company: "0".into(), listed, issued }]);
+}
+
+#[test]
 fn a_broad_tree() {
     let size = scaled(2_000);
     trace_all("tree", size, |at| {
