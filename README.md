@@ -79,8 +79,14 @@ fn main() -> Result<(), Box<dyn std::error::Error>> {
 - `is_settled` says that no lookup could change the verdict. To tighten the bounds further, go on until `next_lookup` returns `None`. You can also stop early, and go on later. Stop at `None` even if the question isn't settled, as it may hang on a company whose share rounds to nothing, which isn't asked for.
 - If a request fails, try it again, or record `Unavailable`, which is final.
 - The parent has to be a `Party::Company` in the registers, with exactly the id that you name. Otherwise it's found to own nothing, so look at the report's `parent_listing` before you trust a verdict. It's `Listed`, `OnlyAsPerson` or `NotListed`, by the registers recorded so far, and the case tool prints a warning for the last two.
-- A register that lists more than was issued is wholly unresolved, however small the excess. If rounded percentages cover every holder, you can give their sum as the shares issued, such as 10,001 for 66.67%, 16.67% and 16.67%.
 - A company is an ultimate holder only if you answer `Ownerless`. An empty register means that its shareholders are missing.
+
+### Rounded registers
+Stakes of 66.67%, 16.67% and 16.67% come to 10,001 shares of 10,000. When a register's lines exceed the shares issued by a thousandth of those or less, the difference is put down to rounding, and the register is *adjusted*: it's followed as if its total were the number issued, and the stakes that result are taken to be correct.
+- **A verdict very near the threshold is only as good as the registry's figures.** The bounds don't allow for the registry's own rounding, whether or not a register was adjusted.
+- The report's `adjusted` has each such company once, in the order recorded, with the total `listed` and the number `issued`. The case tool ends with a line for each, such as `Adjusted Bakery: 10001 shares listed, 10000 issued`.
+- A register that lists fewer shares than were issued is never adjusted, since a small holder may be missing. The shortfall stays unresolved, such as the 0.01% that three stakes of 33.33% leave.
+- A register is wholly unresolved if it has a larger excess, a negative number, no issued shares, or a total that doesn't fit in an `i64`.
 
 ### Related parties
 Adding up separate answers counts some shares twice. So name the parties in one question, as in `related: vec![Party::Company("Freight".into()), Party::Person("Ann".into())]`. They and any parent are its *members*.
@@ -92,7 +98,7 @@ Adding up separate answers counts some shares twice. So name the parties in one 
 
 ### When a share is exact
 Rounding that can't be a holder's is left out of its upper bound, once no company is unanswered. So a partner in a plain 50/50 venture is cleared, however unevenly the other side divides. The parent's two bounds, or any ultimate holder's if no parent is named, are both its exact share when all of these hold:
-- Every company that has been met, apart from the members, is answered as ownerless or with a complete register, and there's no closed circle.
+- Every company that has been met, apart from the members, is answered as ownerless or with a complete register, adjusted or not, and there's no closed circle.
 - None of the holder's chains passes through a company in a loop. Loops elsewhere don't matter.
 - Along each of its chains, from the business upward, every step comes to a whole number of the 10^18 units.
 - It isn't a person with 1% or less of some register.
@@ -108,22 +114,25 @@ For any registers, recorded in any order:
 - A report calls a member listed exactly when a recorded register names that party, and listed only as the other kind exactly when none does but one names the other kind of party with its id.
 - A question is refused just when it names a member twice, or the business as a member. A trace never asks for a member company, and refuses its answer.
 - A report has joint bounds just if the question named a related party. The lower is exactly the sum of the members' shares, and no part of the business is in two of those. The upper is the whole, less what other ultimate holders are credited with, and less the rounding if it's left out for every member.
-- Each holder's true share is within its bounds, loops included, whoever turns out to hold the shares that are missing or not yet looked up. That covers the parent, ultimate holders who haven't been found, and bounds that leave the rounding out. A true share is one that solves the ownership equations of the registers that add up, which are taken to be correct. Those equations have a solution however the gaps are filled.
+- Each holder's true share is within its bounds, loops included, whoever turns out to hold the shares that are missing or not yet looked up. That covers the parent, ultimate holders who haven't been found, and bounds that leave the rounding out. A true share is one that solves the ownership equations of the registers that add up or are adjusted, whose stakes are taken to be correct. Those equations have a solution however the gaps are filled.
 - What the members own together is within the joint bounds, in the same sense. They're taken to own all of each member company.
 - Bounds never widen, and nor do joint ones. A holder who has just been found is within the earlier bounds for unseen holders.
 - A holder is declared above the threshold, or at or below it, exactly when both bounds agree. So are the members together.
 - Once `is_settled` is true, no answers change the verdicts that the question asks for: the joint one if it named related parties, or else the parent's, or every holder's if it named nobody. It's false just when one of those is undecided, and would be decided if its lower bound rose by the whole waiting share, or its upper bound fell by that and any rounding that the trace could still rule out.
 - Once a company's answer is recorded, that trace never asks for the company again, and refuses a second answer.
-- Shares that a register leaves out become a gap, which never shrinks or turns into a holder.
-- Each new company in a register that adds up waits for a lookup. Of those that are waiting, the next is one that holds the largest share so far.
+- A register is adjusted just when the rule above says so. Recording it leaves the trace exactly as it would with its total as the number issued, apart from the list of adjusted companies.
+- A report lists a company as adjusted exactly when its recorded register was: once, in the order recorded, and with the right total and number issued.
+- Shares that a register leaves out, however few, become a gap, which never shrinks or turns into a holder.
+- Each new company in a register that adds up or is adjusted waits for a lookup. Of those that are waiting, the next is one that holds the largest share so far.
 - No call panics, so no index or overflow can close a trace, and `record` and `report` always come to an end. That leaves out running out of memory.
 
 ## What's only tested
-Every step of 10,000 generated groups, 3,000 of them with related parties, is compared with exact arithmetic, both in the order of `next_lookup` and in a shuffled one. Their registers include some that can't be true, and some with lines of no shares.
+Every step of 11,000 generated groups, 3,500 of them with related parties, is compared with exact arithmetic, both in the order of `next_lookup` and in a shuffled one. Their registers include some that can't be true, some that are adjusted, and some with lines of no shares.
 - That the bounds are tight: each holder and waiting company has all the share that leads to it, apart from rounding, and with ordinary stakes little is lost to that.
 - That rounding is left out when it should be, so that both bounds are the exact share under the four conditions above.
 - That a real group's ownership, worked out separately, is one of the solutions that the proof covers. This uses 600 groups with small stakes, both for each holder and for some members together.
 - That when `is_settled` is false, some real answers do change a verdict.
+- That the list of adjusted companies affects nothing else, so that every report and lookup from then on is the same as with those totals as the numbers issued.
 - That naming people changes nobody's own bounds, nor the next lookup.
 - That a report lists every member, in the order named, and that a refused question's error gives the right id.
 - That a report's holders and gaps come largest first, and that unlisted shares are reported under the right company.
