@@ -108,27 +108,37 @@ With related parties, the promise is about the joint bounds instead. Both are th
 A holder whose own share is rounded on the way may stay undecided, as 75% of a third does against a threshold of 1/4.
 
 ## What's proved
-For any registers, recorded in any order:
-- A report's attributed, unresolved and rounding shares add up to exactly the whole. The attributed share is the sum of the parent's and the ultimate holders' lower bounds and what has reached the related companies. The unresolved share is the sum of the listed gaps.
-- A report has a parent just if the question named one, and it's that company. It lists each ultimate holder that has been met, once, and each gap that holds a share.
-- A report calls a member listed exactly when a recorded register names that party, and listed only as the other kind exactly when none does but one names the other kind of party with its id.
-- A question is refused just when it names a member twice, or the business as a member. A trace never asks for a member company, and refuses its answer.
-- A report has joint bounds just if the question named a related party. The lower is exactly the sum of the members' shares, and no part of the business is in two of those. The upper is the whole, less what other ultimate holders are credited with, and less the rounding if it's left out for every member.
-- Each holder's true share is within its bounds, loops included, whoever turns out to hold the shares that are missing or not yet looked up. That covers the parent, ultimate holders who haven't been found, and bounds that leave the rounding out. A true share is one that solves the ownership equations of the registers that add up or are adjusted, whose stakes are taken to be correct. Those equations have a solution however the gaps are filled.
-- What the members own together is within the joint bounds, in the same sense. They're taken to own all of each member company.
+These rules hold for any registers, recorded in any order. A register is *followed* unless it's wholly unresolved, as "Rounded registers" describes.
+
+They show that the bounds are true, but not that they're close together. It's proved that no holder, gap or waiting company is given too much. That each is given all of its share, with little lost to rounding, is only tested.
+
+**Bounds and verdicts**
+- Each holder's true share is within its bounds, loops included, whoever holds the shares that are missing or not yet looked up. That covers the parent, and ultimate holders who haven't been found.
+- A *true share* is one that solves the ownership equations of the followed registers, whose stakes are taken to be correct. There's always such a share, however the gaps are filled.
+- What the members truly own together is within the joint bounds. They're taken to own all of each member company.
 - Bounds never widen, and nor do joint ones. A holder who has just been found is within the earlier bounds for unseen holders.
 - A holder is declared above the threshold, or at or below it, exactly when both bounds agree. So are the members together.
-- Once `is_settled` is true, no answers change the verdicts that the question asks for: the joint one if it named related parties, or else the parent's, or every holder's if it named nobody. It's false just when one of those is undecided, and would be decided if its lower bound rose by the whole waiting share, or its upper bound fell by that and any rounding that the trace could still rule out.
+- Once `is_settled` is true, no answer changes the verdict that was asked for, which may be `Undecided`. That's the joint verdict if there are related parties, or else the parent's, or every holder's if nobody was named.
+- `is_settled` is false just when such a verdict is undecided, and enough is waiting for lookups to decide it. Rounding that could still be left out of the upper bound counts toward that.
+
+**Reports**
+- The attributed, unresolved and rounding shares add up to exactly the whole. Attributed is the sum of the parent's and the ultimate holders' lower bounds, and the related companies' shares. Unresolved is the sum of the listed gaps.
+- A report lists each ultimate holder that has been found, once, and each gap that holds a share. It has a parent just if the question named one, and it's that company.
+- It has joint bounds just if the question named a related party. The lower is exactly the sum of the members' shares, and nothing counts twice. The upper is the whole, less the shares of ultimate holders who aren't members, and less the rounding if it's left out for every member.
+- A member is `Listed` exactly when a recorded register names it, even with no shares, or in a register that isn't followed. Otherwise it's `OnlyAsPerson` or `OnlyAsCompany` just if a register names the other kind of party with its id.
+- A report lists a company as adjusted exactly when its register was: once, in the order recorded, and with the right total and number issued.
+
+**Lookups and answers**
+- A question is refused just when it names a member twice, or the business as a member. A trace never asks for a member company, and refuses its answer.
+- Each new company with shares in a followed register waits for a lookup. The next lookup is a waiting company with the largest share so far. One whose share rounds to nothing isn't asked for.
 - Once a company's answer is recorded, that trace never asks for the company again, and refuses a second answer.
-- A register is adjusted just when the rule above says so. Recording it leaves the trace exactly as it would with its total as the number issued, apart from the list of adjusted companies.
-- A report lists a company as adjusted exactly when its recorded register was: once, in the order recorded, and with the right total and number issued.
-- Shares that a register leaves out, however few, become a gap, which never shrinks or turns into a holder.
-- Each new company in a register that adds up or is adjusted waits for a lookup. Of those that are waiting, the next is one that holds the largest share so far.
-- No call panics, so no index or overflow can close a trace, and `record` and `report` always come to an end. That leaves out running out of memory.
+- Shares that a followed register leaves out, however few, become a gap, which never shrinks or turns into a holder.
+- A register is adjusted just when "Rounded registers" says so. Recording it leaves the trace exactly as it would with its total as the number issued, apart from the list of adjusted companies.
+- No call panics, so no bad index or overflow can close a trace, and `record` and `report` always come to an end. Running out of memory isn't covered.
 
 ## What's only tested
-Every step of 11,000 generated groups, 3,500 of them with related parties, is compared with exact arithmetic, both in the order of `next_lookup` and in a shuffled one. Their registers include some that can't be true, some that are adjusted, and some with lines of no shares.
-- That the bounds are tight: each holder and waiting company has all the share that leads to it, apart from rounding, and with ordinary stakes little is lost to that.
+Every step of 11,000 generated groups of up to five companies, 3,500 of them with related parties, is compared with exact arithmetic, both in the order of `next_lookup` and in a shuffled one. Their registers include some that can't be true, some that are adjusted, and some with lines of no shares.
+- That the bounds are tight: each holder, gap and waiting company has all the share that leads to it, apart from rounding. With ordinary stakes little is lost to rounding, but a loop that hardly leaks can lose much more.
 - That rounding is left out when it should be, so that both bounds are the exact share under the four conditions above.
 - That a real group's ownership, worked out separately, is one of the solutions that the proof covers. This uses 600 groups with small stakes, both for each holder and for some members together.
 - That when `is_settled` is false, some real answers do change a verdict.
