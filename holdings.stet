@@ -326,26 +326,35 @@ export fn Trace.record(edit self, company: Str, answer: Answer) fails Unwanted {
   if @nodes[at].role == :related { fail :related_party(company) }
   if @nodes[at].role != :unresolved(:not_looked_up) { fail :already_answered(company) }
 
-  if answer is :register(register) { @watchlist.read(register.holdings) }
-
-  role: Role = match answer {
-    :register(register) => if register.tally() is some(tally) {
-      split = @split_for(at, tally)
-      match @network.connect(at, split, @pool_small_holders(at, split)) {
-        :passed_on => :passed_on
-        :closed_loop => :unresolved(:closed_loop)
+  match answer {
+    :register(register) => {
+      @watchlist.read(register.holdings)
+      @follow(at, register.tally())
+      if register.adjusted_total() is some(listed) {
+        @adjusted.push(Adjustment { company, listed, issued: register.issued })
       }
-    } else {
-      :unresolved(:impossible_register)
     }
-    :ownerless => :ultimate
-    :unavailable => :unresolved(:unavailable)
+    :ownerless => @nodes[at].role = :ultimate
+    :unavailable => @nodes[at].role = :unresolved(:unavailable)
+  }
+}
+
+// Passes a waiting company's share on to its holders, unless its register has no tally.
+fn Trace.follow(edit self, company: Size, tally: Tally?) {
+  proved require company < @nodes.size and @nodes[company].role == :unresolved(:not_looked_up)
+  proved require if tally is some(known) { known.adds_up() }
+
+  role: Role = if tally is some(known) {
+    split = @split_for(company, known)
+    match @network.connect(company, split, @pool_small_holders(company, split)) {
+      :passed_on => :passed_on
+      :closed_loop => :unresolved(:closed_loop)
+    }
+  } else {
+    :unresolved(:impossible_register)
   }
 
-  @nodes[at].role = role
-  if answer is :register(register) and register.adjusted_total() is some(listed) {
-    @adjusted.push(Adjustment { company, listed, issued: register.issued })
-  }
+  @nodes[company].role = role
 }
 
 spec fn Role.suits(self, answer: Answer) -> Bool {
@@ -368,9 +377,8 @@ spec fn Node.is_new(self) -> Bool {
 
 // Returns how a company is divided, and adds nodes for new holders and for any unlisted shares.
 fn Trace.split_for(edit self, company: Size, tally: Tally) -> Split {
-  proved require company < @nodes.size and @nodes[company].party is :company(_) and tally.total > 0
-  proved require tally.unlisted >= 0 and every _, shares in tally.held { shares > 0 }
-  proved require tally.held.values().sum() + tally.unlisted == tally.total
+  proved require company < @nodes.size and @nodes[company].party is :company(_)
+  proved require tally.adds_up()
   claim @extends(old self) and @is_as_filed(result, tally) and result.is_complete()
   claim every stake in result.stakes { stake.owner < @nodes.size }
   claim every at, known in @network.owners { known == ((old @network.owners).get(at) else none) }

@@ -161,11 +161,20 @@ pub fn adjusting_is_mending(
   total: Int,
 ) -> ProofOnly<Bool> {
   claim succeeds == trace.is_waiting_for(company)
-  claim if succeeds and filed.is_adjusted() and total == filed.listed() { result }
+  claim if succeeds and filed.is_adjusted() and total == filed.listed() { result } by {
+    // A release for Rust needs this, though `stet prove` doesn't, since `record` is exported there.
+    unfold Trace.record
+  }
+
+  // Both registers have the same tally, so both answers go through the same calls.
+  by_hand = Register { ..filed, issued: total }
+  prove if filed.is_adjusted() and total == filed.listed() {
+    not by_hand.is_adjusted() and identical(by_hand.tally(), filed.tally())
+  }
 
   var adjusted = copy trace, mended = copy trace
   adjusted.record(company, :register(filed))
-  mended.record(company, :register(Register { ..filed, issued: total }))
+  mended.record(company, :register(by_hand))
   proof_only(identical(Trace { ..adjusted, adjusted: trace.adjusted }, mended))
 }
 

@@ -134,6 +134,13 @@ pub fn Register.adjusted_total(self) -> Int? {
 // A register that adds up to `total`. Each holder has one entry, and holds at least one share.
 pub data Tally { total: Int, held: Map<Party, Int>, unlisted: Int }
 
+pub spec fn Tally.adds_up(self) -> Bool {
+  @total > 0
+    and @unlisted >= 0
+    and @held.values().sum() + @unlisted == @total
+    and every _, shares in @held { shares > 0 }
+}
+
 // Adds up each holder's lines. Returns none if the register can't be true, even once it's adjusted.
 pub fn Register.tally(self) -> Tally? {
   claim never panics
