@@ -64,6 +64,22 @@ test "a person isn't mistaken for a company with the same id" {
   expect trace.record("A", :ownerless) fails :unknown_company("A")
 }
 
+test "a company that's listed, but not followed, isn't refused as if it were listed nowhere" {
+  var trace = shop_trace()
+  trace.record("Shop", owned_by([("Z", 0), ("M", 50), ("ann", 50)]))
+  trace.record("M", owned_by([("Q", 20)], issued: 10))
+  company = each("Z", "Q")
+  expect trace.refusal_of(company)
+    == "the company {company} holds no shares in any register that this trace has followed"
+}
+
+// Returns the reason that a caller is given, if an answer for the company would be refused.
+fn Trace.refusal_of(self, company: Str) -> Text? {
+  var trace = copy self
+  trace.record(company, :ownerless) catch refusal { return "{refusal}" }
+  none
+}
+
 test "a related company is never looked up, and its answer changes nothing" {
   var trace = shop_trace(parent: "Apex", related: parties(["Freight"]))
   expect trace.record("Freight", :ownerless) fails :related_party("Freight")
