@@ -173,6 +173,48 @@ test "so does each member's, whatever its kind" (filings: List<Filing>) {
   }
 }
 
+// Returns what could truly be said in refusing a company, once these filings have been taken.
+fn true_reasons(company: Name, taken: [Filing], question: Question) -> List<Text> {
+  id = company.id()
+  registers = taken.map(filing => filing.register())
+  followed = registers.filter(register => register.tally() is not none)
+  lines = followed.flat_map(register => copy register.holdings)
+
+  var reasons = List<Text>()
+  if question.parent == id { reasons.push("{id} is the parent, where the trace stops") }
+  if question.related.has(:company(id)) {
+    reasons.push("{id} is a related party, where the trace stops")
+  }
+
+  if taken.any(filing => filing.company == company) {
+    reasons.push("{id} has been answered already")
+  }
+
+  if not lines.any(line => line.holder == :company(id) and line.shares > 0) {
+    reasons.push("the company {id} holds no shares in any register that this trace has followed")
+  }
+
+  if not registers.any(register => register.holdings.any(line => line.holder == :company(id))) {
+    reasons.push("no register in this trace lists the company {id}")
+  }
+
+  reasons
+}
+
+test "every refusal gives a reason that's true" (filings: List<Filing>, has_members: Bool) {
+  var trace = if has_members { shop_trace("top", related: [:company("b")]) } else { shop_trace() }
+  var taken = List<Filing>()
+  for filing in filings {
+    trace.record(filing.company.id(), :register(filing.register())) catch _ { continue }
+
+    taken.push(filing)
+    for company in Name.all {
+      reason = trace.refusal_of(company.id()) else continue
+      expect true_reasons(company, taken, trace.question).has(reason)
+    }
+  }
+}
+
 // Each company is held by some of the others, and by hundreds of people with a few shares each.
 fn wide_registers(seed: u64, company_count: Int) -> List<Register> {
   var rng = random.new(seed), registers = List<Register>()
