@@ -236,6 +236,7 @@ export fn Trace.next_lookup(self) -> Lookup? {
 
 // An answer was recorded for a company that the trace isn't waiting for, and nothing has changed.
 pub type Unwanted =
+  // It's listed nowhere, or only with no shares, or only in registers that don't add up.
   | unknown_company(Text)
   | already_answered(Text)
   | named_parent(Text)
@@ -244,7 +245,8 @@ pub type Unwanted =
 Unwanted is Shown {
   fn text(self) -> Text {
     match self {
-      :unknown_company(company) => "no register in this trace lists the company {company}"
+      :unknown_company(company) =>
+        "the company {company} holds no shares in any register that this trace has followed"
       :already_answered(company) => "{company} has been answered already"
       :named_parent(company) => "{company} is the parent, where the trace stops"
       :related_party(company) => "{company} is a related party, where the trace stops"

@@ -176,8 +176,7 @@ test "so does each member's, whatever its kind" (filings: List<Filing>) {
 // Returns what could truly be said in refusing a company, once these filings have been taken.
 fn true_reasons(company: Name, taken: [Filing], question: Question) -> List<Text> {
   id = company.id()
-  registers = taken.map(filing => filing.register())
-  followed = registers.filter(register => register.tally() is not none)
+  followed = taken.map(filing => filing.register()).filter(register => register.tally() is not none)
   lines = followed.flat_map(register => copy register.holdings)
 
   var reasons = List<Text>()
@@ -192,10 +191,6 @@ fn true_reasons(company: Name, taken: [Filing], question: Question) -> List<Text
 
   if not lines.any(line => line.holder == :company(id) and line.shares > 0) {
     reasons.push("the company {id} holds no shares in any register that this trace has followed")
-  }
-
-  if not registers.any(register => register.holdings.any(line => line.holder == :company(id))) {
-    reasons.push("no register in this trace lists the company {id}")
   }
 
   reasons
