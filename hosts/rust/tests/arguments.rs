@@ -29,6 +29,29 @@ fn a_parent_in_latin_1_gets_the_usage_message() {
 }
 
 #[test]
+fn so_does_any_such_word_in_any_place_of_any_kind_of_question() {
+    let strays: [&[u8]; 8] =
+        [b"--", b"---", b"--x", b"--Person", b"--company=Mills", b"\xff", b"A\xc3", b"--\xe9"];
+    for parent in ["", " Apex"] {
+        for related in ["", " --person Ann", " --company Freight --person Bo"] {
+            let question = format!("Bakery 1/2 10{parent}{related}");
+            assert!(case_tool("sample.txt", question.as_bytes()).status.success());
+
+            let words: Vec<&[u8]> = question.split(' ').map(str::as_bytes).collect();
+            for stray in strays {
+                for at in 0..=words.len() {
+                    // It comes before the word that's there, and then in its place.
+                    for rest in [at, words.len().min(at + 1)] {
+                        let args = [&words[..at], &[stray], &words[rest..]].concat();
+                        assert_gets_usage(&args.join(&b' '));
+                    }
+                }
+            }
+        }
+    }
+}
+
+#[test]
 fn a_parent_may_have_an_accent_or_begin_with_one_hyphen() {
     for parent in ["Müller", "-A"] {
         let output = case_tool("sample.txt", format!("Bakery 1/2 10 {parent}").as_bytes());
