@@ -38,5 +38,5 @@
 - A question that names a member twice, or the business as a member, is refused with an error that gives the id. A person and a company with one id are different parties.
 - A trace answers one question, and isn't saved. To ask another without paying again, the caller keeps the registry's answers, and gives them to a new trace as it asks for them.
 - The case tool prints percentages to four places. It rounds bounds outward, and rounds the totals, the gaps and the members' shares so that they add up as printed. So two equal shares may differ in their last digit.
-- The case tool never takes `--person` or `--company` for a member's id, so one flag straight after another gets the usage message.
+- The case tool takes no id that begins with two hyphens or isn't UTF-8, for the business or a member. It prints the usage message, looks nothing up, and exits with 1. The registry's file may have any name, and the library takes any id.
 - With related parties, a parent that isn't listed gets a member's warning under "Together", and its usual one under "Parent".
