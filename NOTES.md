@@ -1,7 +1,7 @@
 # Notes
 
 ## Open questions
-- **Should a register that falls short by a thousandth or less be adjusted too?** The ticket on rounding says "within a thousandth", which covers both sides, though all of its cases list too many. But a shortfall can't be told from a small holder who is missing, and adjusting it would share that holder's stake among the others, against rule 5 and SPEC.md. With 10,000 issued, Apex 5,000 and Ann 4,995, Apex would be declared above a half, though it may own just half. The ticket doesn't name that rule, so it stands, and only an excess is adjusted. The price is that three stakes of 33.33% leave 0.01% unresolved. To adjust those too, the owner would have to make an exception to rule 5 and SPEC.md.
+None.
 
 ## What must always hold
 1. Attributed, unresolved and rounding shares add up to exactly the whole.
@@ -17,6 +17,8 @@
 11. What the members really own together is never outside the joint bounds, loops included, whoever holds the shares that are missing.
 12. An adjusted register gives just the bounds, verdicts, chains and lookups that it would give with its total as the number issued. The stakes that result are taken to be correct, in rules 2 and 11 too.
 13. The report lists a company as adjusted exactly when its register was.
+14. A register that falls short is never adjusted, however small the shortfall, since it can't be told from a holder who is missing.
+15. README.md's commands run as shown in a clean clone.
 
 ## Other rules
 - Ownership is a share of the capital, multiplied along each chain. Votes and control aren't considered.
