@@ -11,7 +11,9 @@ part report, joint, meaning, proofs/bounds, proofs/joint, proofs/later, proofs/p
 import ./chains { Chains }
 import ./flow { Scale, Split, Stake, Truth, keeps_marks }
 import ./network { Network }
-import ./registry { Answer, Listing, Party, Register, Tally, Watchlist, listing_in }
+import ./registry {
+  Answer, Listing, Party, Register, Tally, Watchlist, both_ways_in, is_filed_both_ways, listing_in,
+}
 import ./shares { Bounds, Share, Threshold, Verdict, whole }
 
 // Who owns more than `threshold` of `business`? Any parent and the related parties are the

@@ -173,6 +173,65 @@ test "so does each member's, whatever its kind" (filings: List<Filing>) {
   }
 }
 
+// Returns the same filing, though no person in it has a company's id.
+fn Filing.with_people_renamed(self) -> Register {
+  var register = @register()
+  for edit line in register.holdings {
+    if line.holder is :person(id) { line.holder = :person("Mr {id}") }
+  }
+
+  register
+}
+
+fn Report.with_people_renamed(self) -> Report {
+  var report = copy self
+  for edit finding in report.holders {
+    if finding.holder is :person(id) { finding.holder = :person("Mr {id}") }
+  }
+
+  report
+}
+
+test "an id is listed as filed both ways from the line that makes it so, whatever the question" (
+  filings: List<Filing>,
+  has_parent: Bool,
+  has_related: Bool,
+) {
+  related: List<Party> = if has_related { [:person("a"), :company("b")] } else { [] }
+  var trace = shop_trace(parent: if has_parent { "top" } else { none }, related)
+  var named: List<Party> = [:company("Shop")], expected = List<Text>()
+  for filing in filings {
+    {
+      trace.record(filing.company.id(), :register(filing.register()))
+      for line in filing.register().holdings {
+        named.push(line.holder)
+        id = line.holder.id()
+        if named.has(:person(id)) and named.has(:company(id)) { expected.push_unique(id) }
+      }
+    } catch _ {}
+
+    expect trace.report(0).filed_both_ways == expected
+  }
+}
+
+test "that changes no bound, verdict, chain or lookup" (filings: List<Filing>, has_parent: Bool) {
+  var trace = shop_trace(parent: if has_parent { "top" } else { none }), renamed = copy trace
+  for filing in filings {
+    trace.record(filing.company.id(), :register(filing.register())) catch _ { continue }
+
+    renamed.record(filing.company.id(), :register(filing.with_people_renamed()))
+    report = renamed.report()
+    expect report == Report {
+      ..trace.report().with_people_renamed(),
+      parent_listing: report.parent_listing,
+      filed_both_ways: [],
+    }
+
+    expect trace.next_lookup() == renamed.next_lookup()
+    expect trace.is_settled() == renamed.is_settled()
+  }
+}
+
 // Returns what could truly be said in refusing a company, once these filings have been taken.
 fn true_reasons(company: Name, taken: [Filing], question: Question) -> List<Text> {
   id = company.id()

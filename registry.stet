@@ -55,6 +55,20 @@ spec fn is_named_in(lines: [Holding], party: Party) -> Bool {
   lines.any(line => line.holder == party)
 }
 
+// The lines name this id both as a person and as a company. The business counts as a company.
+pub spec fn is_filed_both_ways(business: Str, lines: [Holding], id: Text) -> Bool {
+  is_named_in(lines, :person(id)) and (id == business or is_named_in(lines, :company(id)))
+}
+
+// Those ids, in the order of the lines that first made them so.
+pub spec fn both_ways_in(business: Str, lines: [Holding]) -> [Text] {
+  last = lines.last() else return []
+  earlier = lines[..lines.size - 1]
+  id: Text = last.holder.id()
+  is_new = is_filed_both_ways(business, lines, id) and not is_filed_both_ways(business, earlier, id)
+  both_ways_in(business, earlier) + if is_new { [id] } else { [] }
+}
+
 data Seen { as_person: Bool = false, as_company: Bool = false }
 
 // Looks out for some ids in the registers that it reads.

@@ -50,6 +50,10 @@ pub data Report {
   // What was lost by rounding each part down. Once no company is unanswered, it's left out of the
   // upper bounds of those who can't own any of it.
   rounding: Share,
+  // The ids that the registers so far name both as a person and as a company, in the order of the
+  // lines that first made that so. The business counts as a company. Each is taken for two parties,
+  // whose verdicts may mislead if they're one, so show a warning.
+  filed_both_ways: List<Text>,
   // The companies whose registers were adjusted, in the order recorded.
   adjusted: List<Adjustment>,
 }
@@ -90,6 +94,13 @@ export fn Trace.report(self, max_chains: Size = 3) -> Report {
   claim result.parent_listing
     == @question.parent.map(id => listing_in(@watchlist.lines, :company(id)))
 
+  // **No silent split.** An id is listed, once, exactly when it's filed both ways.
+  claim every id: Text {
+    result.filed_both_ways.count(each => each == id)
+      == if is_filed_both_ways(@question.business, @watchlist.lines, id) { 1 } else { 0 }
+  }
+
+  claim result.filed_both_ways == both_ways_in(@question.business, @watchlist.lines)
   claim result.adjusted == @adjusted
 
   // **True bounds,** and verdicts that come from them.
@@ -160,6 +171,7 @@ export fn Trace.report(self, max_chains: Size = 3) -> Report {
     attributed: totals.ultimate + totals.parent + totals.related,
     unresolved: totals.waiting + totals.stuck,
     rounding: @network.flow.rounding,
+    filed_both_ways: [],
     adjusted: @adjusted,
   }
 }

@@ -2,6 +2,7 @@ import ./flow { Truth }
 import ./groups { Group, Order, number_of, party_count, random_group }
 import ./helpers { between, owned_by, parties, percent, register_of, shop_trace }
 import ./holdings { Gap }
+import ./registry { Party }
 import ./shares { Bounds, Threshold, whole }
 
 test "before any lookup, anyone may own it all" {
@@ -206,6 +207,27 @@ test "a line of no shares lists the parent, but a refused answer doesn't" {
   expect trace.report().parent_listing == :not_listed
   trace.record("Shop", owned_by([("Apex", 0), ("ann", 100)]))
   expect trace.report().parent_listing == :listed
+}
+
+test "any line of a recorded register can file an id both ways, but no refused answer can" {
+  var trace = shop_trace()
+  lines: List<(Party, Int)> = [
+    (:company("Z"), 0),
+    (:company("M"), 50),
+    (:person("Q"), 25),
+    (:person("Ann"), 25),
+  ]
+  trace.record("Shop", :register(register_of(100, lines)))
+  expect trace.report().filed_both_ways.is_empty()
+
+  excess = register_of(10, [(:company("Q"), 20), (:person("Z"), 1), (:company("Q"), 1)])
+  trace.record("M", :register(excess))
+  expect trace.report().filed_both_ways == ["Q", "Z"]
+
+  expect trace.record("Z", :ownerless) fails :unknown_company("Z")
+  expect trace.record("Q", :ownerless) fails :unknown_company("Q")
+  expect trace.record("M", owned_by([("Ann", 100)])) fails :already_answered("M")
+  expect trace.report().filed_both_ways == ["Q", "Z"]
 }
 
 test "the question is settled as soon as the parent has a verdict" {
