@@ -19,6 +19,7 @@ None.
 13. The report lists a company as adjusted exactly when its register was.
 14. A register that falls short is never adjusted, however small the shortfall, since it can't be told from a holder who is missing.
 15. README.md's commands run as shown in a clean clone.
+16. The report lists an id as filed both ways exactly when it was, and that changes no bound, verdict, chain or lookup.
 
 ## Other rules
 - Ownership is a share of the capital, multiplied along each chain. Votes and control aren't considered.
@@ -28,7 +29,7 @@ None.
 - A report has joint bounds and a list of members only if the question names a related party. A parent alone gets neither.
 - A holder exactly at the threshold is at or below it.
 - An adjusted company is listed even if no share has reached it, or its register closes a circle.
-- The case tool prints the adjusted companies after the gaps.
+- After the gaps, the case tool prints a warning for each id that's filed both ways, and then the adjusted companies.
 - Where there are loops, only a holder's first chain is sure to be its largest. Asking for more chains finds more of the others. Chains don't affect the bounds.
 - Shares that a company holds in itself are left out of its total, like any other loop.
 - A share that ends in a circle of companies with no outside owner is unresolved. It may be anybody's, so it stays in every upper bound. It's reported at the company whose register closed the circle. A circle that leaks less than 10^-18 a lap may be reported that way too.
@@ -37,6 +38,7 @@ None.
 - A company whose share rounds to nothing isn't asked for, even if the question is then unsettled. The report doesn't name it, but the caller may still record it.
 - Ids are compared exactly, so the caller has to give each party one spelling.
 - Every line of a recorded register counts toward a member's listing, even one of no shares, or one in a register that doesn't add up. A refused answer counts for nothing. The listing changes no bound, verdict or lookup, so a question can be settled before a member is listed.
+- Naming a member in the question doesn't file its id either way. The business counts as a company toward being filed both ways, but not toward the listing of a related person with its id.
 - A question that names a member twice, or the business as a member, is refused with an error that gives the id. A person and a company with one id are different parties.
 - A trace answers one question, and isn't saved. To ask another without paying again, the caller keeps the registry's answers, and gives them to a new trace as it asks for them.
 - The case tool prints percentages to four places. It rounds bounds outward, and rounds the totals, the gaps and the members' shares so that they add up as printed. So two equal shares may differ in their last digit.

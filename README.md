@@ -88,6 +88,13 @@ Stakes of 66.67%, 16.67% and 16.67% come to 10,001 shares of 10,000. When a regi
 - A register that lists fewer shares than were issued is never adjusted, since a small holder may be missing. The shortfall stays unresolved, such as the 0.01% that three stakes of 33.33% leave.
 - A register is wholly unresolved if it has a larger excess, a negative number, no issued shares, or a total that doesn't fit in an `i64`.
 
+### An id that's filed both ways
+A person and a company with one id are counted as two parties, since the registers can't settle whether they're one. If they are, a verdict can mislead: with 30% as a company and 40% as a person, Apex is declared at or below a half.
+- For any question, the report's `filed_both_ways` has each id that the recorded registers name both as a person and as a company. Each comes once, in the order of the lines that first made that so. It changes no bound, verdict, chain or lookup, so **show it to the auditor.**
+- Every line of a recorded register counts, even one of no shares, or one in a register that doesn't add up. A refused answer doesn't. The business counts as named as a company.
+- The case tool prints a warning for each such id. Under "Ultimate holders", such a holder's line begins with its kind, as in `person Apex: 40.0000% to 70.0000%`.
+- **Two spellings of one party aren't noticed,** such as Apex and APEX. Nor is a line in a register that hasn't been looked up.
+
 ### Related parties
 Adding up separate answers counts some shares twice. So name the parties in one question, as in `related: vec![Party::Company("Freight".into()), Party::Person("Ann".into())]`. They and any parent are its *members*.
 - **You decide who is related.** The library doesn't check that, or look for relations. All of a member company's share counts, whoever owns the company.
@@ -126,6 +133,7 @@ They show that the bounds are true, but not that they're close together. It's pr
 - A report lists each ultimate holder that has been found, once, and each gap that holds a share. It has a parent just if the question named one, and it's that company.
 - It has joint bounds just if the question named a related party. The lower is exactly the sum of the members' shares, and nothing counts twice. The upper is the whole, less the shares of ultimate holders who aren't members, and less the rounding if it's left out for every member.
 - A member is `Listed` exactly when a recorded register names it, even with no shares, or in a register that isn't followed. Otherwise it's `OnlyAsPerson` or `OnlyAsCompany` just if a register names the other kind of party with its id.
+- A report lists an id as filed both ways exactly when it is: once, and in the order of the lines that first made that so.
 - A report lists a company as adjusted exactly when its register was: once, in the order recorded, and with the right total and number issued.
 
 **Lookups and answers**
@@ -143,6 +151,8 @@ Every step of 11,000 generated groups of up to five companies, 3,500 of them wit
 - That a real group's ownership, worked out separately, is one of the solutions that the proof covers. This uses 600 groups with small stakes, both for each holder and for some members together.
 - That when `is_settled` is false, some real answers do change a verdict.
 - That the list of adjusted companies affects nothing else, so that every report and lookup from then on is the same as with those totals as the numbers issued.
+- That an id that's filed both ways changes no bound, verdict, chain or lookup, which are compared with those for the same registers with the people renamed.
+- That the reason for refusing an answer is true.
 - That naming people changes nobody's own bounds, nor the next lookup.
 - That a report lists every member, in the order named, and that a refused question's error gives the right id.
 - That a report's holders and gaps come largest first, and that unlisted shares are reported under the right company.

@@ -68,7 +68,7 @@ pub type Trace {
   nodes: List<Node>,
   node_of: Map<Party, Size>,
   network: Network,
-  // Looks for the members in every register that's recorded, whether or not it adds up.
+  // Reads every register that's recorded, whether or not it adds up.
   watchlist: Watchlist,
   adjusted: List<Adjustment> = [],
 }
@@ -85,8 +85,7 @@ pub type Trace {
   }
 
   claim every node in @nodes { node.role != :related or @question.related.has(node.party) }
-  claim if @question.parent is some(parent) { @watchlist.has(:company(parent)) }
-  claim every party in @question.related { @watchlist.has(party) }
+  claim @watchlist.business == @question.business
   // A party has only one node, which is never a register's unlisted shares or its pool, and a
   // person is always an ultimate holder.
   claim every at, node in @nodes {
@@ -201,7 +200,7 @@ export fn Trace.new(question: Question) -> Trace fails BadMember {
     }
   }
 
-  Trace { question, nodes, node_of, network: start, watchlist: Watchlist.new(question.members()) }
+  Trace { question, nodes, node_of, network: start, watchlist: Watchlist.new(question.business) }
 }
 
 // A company to look up, and how much of the business is waiting there to be explained.
@@ -269,7 +268,8 @@ export fn Trace.record(edit self, company: Str, answer: Answer) fails Unwanted {
     if (old self).is_done_with(other) { @is_done_with(other) }
   }
 
-  // Every line of a recorded register counts toward a member's listing, and nothing else does.
+  // Every line of a recorded register counts toward a member's listing and toward the ids that are
+  // filed both ways, and nothing else does.
   claim @watchlist.lines
     == if succeeds and answer is :register(register) {
       old @watchlist.lines + register.holdings

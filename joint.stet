@@ -33,7 +33,7 @@ fn Trace.joint(self, totals: Totals, chains: Chains) -> Joint {
 }
 
 fn Trace.member(self, party: Party, chains: Chains) -> Member {
-  proved require @watchlist.has(party) and chains.node_count() == @nodes.size
+  proved require chains.node_count() == @nodes.size
   claim result.party == party and result.share == @credited_to(party)
   claim result.listing == listing_in(@watchlist.lines, party)
 

@@ -62,6 +62,10 @@ pub spec fn is_filed_both_ways(business: Str, lines: [Holding], id: Text) -> Boo
 
 // Those ids, in the order of the lines that first made them so.
 pub spec fn both_ways_in(business: Str, lines: [Holding]) -> [Text] {
+  claim every id: Text {
+    result.count(each => each == id) == if is_filed_both_ways(business, lines, id) { 1 } else { 0 }
+  }
+
   last = lines.last() else return []
   earlier = lines[..lines.size - 1]
   id: Text = last.holder.id()
@@ -71,47 +75,55 @@ pub spec fn both_ways_in(business: Str, lines: [Holding]) -> [Text] {
 
 data Seen { as_person: Bool = false, as_company: Bool = false }
 
-// Looks out for some ids in the registers that it reads.
+fn Seen.is_both(self, is_business: Bool) -> Bool { @as_person and (@as_company or is_business) }
+
+// Notes how each id is named in the registers that it reads.
 pub type Watchlist {
-  seen: Map<Text, Seen>,
+  pub readonly business: Text,
+  seen: Map<Text, Seen> = Map(),
+  pub readonly filed_both_ways: List<Text> = [],
   // Every line that it has read.
   pub readonly lines: ProofOnly<List<Holding>> = proof_only([]),
 }
-  claim every id, seen in @seen {
-    seen.as_person == is_named_in(@lines, :person(id))
-      and seen.as_company == is_named_in(@lines, :company(id))
+  claim every id: Text {
+    (@seen.get(id)?.as_person == true) == is_named_in(@lines, :person(id))
+      and (@seen.get(id)?.as_company == true) == is_named_in(@lines, :company(id))
   }
 
-pub spec fn Watchlist.has(self, party: Party) -> Bool { @seen.has(party.id()) }
+  claim @filed_both_ways == both_ways_in(@business, @lines)
 
-pub fn Watchlist.new(parties: [Party]) -> Watchlist {
-  claim result.lines.is_empty() and every party in parties { result.has(party) }
+pub fn Watchlist.new(business: Str) -> Watchlist {
+  claim result.business == business and result.lines.is_empty()
 
-  var seen = Map<Text, Seen>()
-  for party in parties { seen[party.id()] = Seen {} }
-  Watchlist { seen }
+  Watchlist { business }
 }
 
 pub fn Watchlist.read(edit self, lines: [Holding]) {
-  claim @lines == old @lines + lines
-  claim every party: Party { @has(party) == (old self).has(party) }
+  claim @lines == old @lines + lines and @business == old @business
 
-  for line in lines {
-    edit seen = @seen.get(line.holder.id()) else continue
-    match line.holder {
-      :person(_) => seen.as_person = true
-      :company(_) => seen.as_company = true
-    }
+  for line in lines { @read_line(line) }
+}
+
+fn Watchlist.read_line(edit self, line: Holding) {
+  claim @lines == old @lines + [line] and @business == old @business
+
+  id = line.holder.id()
+  is_business = id == @business
+  edit seen = @seen.get_or_insert(id, Seen {})
+  was_both = seen.is_both(is_business)
+  match line.holder {
+    :person(_) => seen.as_person = true
+    :company(_) => seen.as_company = true
   }
 
-  @lines = proof_only(@lines + lines)
+  if seen.is_both(is_business) and not was_both { @filed_both_ways.push(id) }
+  @lines = proof_only(@lines + [line])
 }
 
 pub fn Watchlist.listing_of(self, party: Party) -> Listing {
-  proved require @has(party)
   claim result == listing_in(@lines, party)
 
-  seen = @seen[party.id()]
+  seen = @seen.get(party.id()) else return :not_listed
   match party {
     :person(_) if seen.as_person => :listed
     :company(_) if seen.as_company => :listed

@@ -171,7 +171,7 @@ export fn Trace.report(self, max_chains: Size = 3) -> Report {
     attributed: totals.ultimate + totals.parent + totals.related,
     unresolved: totals.waiting + totals.stuck,
     rounding: @network.flow.rounding,
-    filed_both_ways: [],
+    filed_both_ways: @watchlist.filed_both_ways,
     adjusted: @adjusted,
   }
 }

@@ -1,4 +1,5 @@
 //! Prints a report for an auditor.
+use std::collections::HashSet;
 use stet_holdings::{
     Adjustment, Bounds, Chain, Finding, Joint, Listing, Party, Reason, Report, Verdict, WHOLE,
 };
@@ -13,12 +14,21 @@ pub fn print_report(report: &Report) {
 
     if let (Some(parent), Some(listing)) = (&report.parent, report.parent_listing) {
         println!("Parent");
-        print_finding(parent);
+        print_finding(id_of(&parent.holder), parent);
         print_warning(&parent.holder, listing, "ask without naming a parent");
     }
 
     println!("Ultimate holders");
-    report.holders.iter().for_each(print_finding);
+    let filed_both_ways: HashSet<&str> =
+        report.filed_both_ways.iter().map(String::as_str).collect();
+    for finding in &report.holders {
+        match id_of(&finding.holder) {
+            id if filed_both_ways.contains(id) => {
+                print_finding(&with_kind(&finding.holder), finding)
+            }
+            id => print_finding(id, finding),
+        }
+    }
     println!("  anyone else: {}", range(report.unseen_bounds, report.unseen_verdict));
 
     let totals = apportion(WHOLE / STEP, &[report.attributed, report.unresolved, report.rounding]);
@@ -41,6 +51,12 @@ pub fn print_report(report: &Report) {
         println!("  {} at {}: {why}", percent(steps), gap.company);
     }
 
+    for id in &report.filed_both_ways {
+        println!(
+            "Warning: {id} is filed both as a person and as a company, which are counted apart"
+        );
+    }
+
     for Adjustment { company, listed, issued } in &report.adjusted {
         println!("Adjusted {company}: {listed} shares listed, {issued} issued");
     }
@@ -50,23 +66,19 @@ fn print_joint(joint: &Joint) {
     println!("Together: {}", range(joint.bounds, joint.verdict));
     let shares: Vec<i64> = joint.members.iter().map(|member| member.share).collect();
     for (member, steps) in joint.members.iter().zip(apportion(joint.bounds.lower / STEP, &shares)) {
-        match &member.party {
-            Party::Person(name) => println!("  person {name}: {}", percent(steps)),
-            Party::Company(name) => println!("  company {name}: {}", percent(steps)),
-        }
+        println!("  {}: {}", with_kind(&member.party), percent(steps));
         print_chains(&member.party, &member.chains);
         print_warning(&member.party, member.listing, "check its kind");
     }
 }
 
-fn print_finding(finding: &Finding) {
-    let (Party::Person(name) | Party::Company(name)) = &finding.holder;
+fn print_finding(name: &str, finding: &Finding) {
     println!("  {name}: {}", range(finding.bounds, finding.verdict));
     print_chains(&finding.holder, &finding.chains);
 }
 
 fn print_chains(holder: &Party, chains: &[Chain]) {
-    let (Party::Person(name) | Party::Company(name)) = holder;
+    let name = id_of(holder);
     for chain in chains {
         let links: String = chain.companies.iter().map(|company| format!(" > {company}")).collect();
         println!("    {} by {name}{links}", nearest(chain.share));
@@ -76,7 +88,7 @@ fn print_chains(holder: &Party, chains: &[Chain]) {
 /// A party that isn't listed has no chains, so this comes just under its own line. `advice` is for
 /// one that's listed only as the other kind of party.
 fn print_warning(party: &Party, listing: Listing, advice: &str) {
-    let (Party::Person(name) | Party::Company(name)) = party;
+    let name = id_of(party);
     let warning = match listing {
         Listing::Listed => return,
         Listing::OnlyAsPerson => format!("{name} is listed only as a person, so {advice}"),
@@ -84,6 +96,18 @@ fn print_warning(party: &Party, listing: Listing, advice: &str) {
         Listing::NotListed => format!("no register read so far lists {name}, so check its id"),
     };
     println!("    warning: {warning}");
+}
+
+fn id_of(party: &Party) -> &str {
+    let (Party::Person(id) | Party::Company(id)) = party;
+    id
+}
+
+fn with_kind(party: &Party) -> String {
+    match party {
+        Party::Person(id) => format!("person {id}"),
+        Party::Company(id) => format!("company {id}"),
+    }
 }
 
 /// The bounds are rounded outward, so that they're still true as printed.

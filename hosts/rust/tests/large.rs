@@ -63,6 +63,7 @@ fn a_register_of_many_related_parties() {
     let joint = report.joint.unwrap();
     assert_eq!(joint.members.len(), lines.len());
     assert_eq!(joint.bounds, Bounds { lower: report.attributed, upper: WHOLE });
+    assert_eq!(report.filed_both_ways.len(), lines.len() / 2);
 
     // This is ample, unless each member is compared with every other, or with every line.
     assert!(started.elapsed().as_secs() < scaled(10) as u64);
