@@ -12,7 +12,7 @@ import ./chains { Chains }
 import ./flow { Scale, Split, Stake, Truth, keeps_marks }
 import ./network { Network }
 import ./registry {
-  Answer, Listing, Party, Register, Tally, Watchlist, both_ways_in, is_filed_both_ways, listing_in,
+  Answer, Listing, Party, Register, Tally, Roster, both_ways_in, is_filed_both_ways, listing_in,
 }
 import ./shares { Bounds, Share, Threshold, Verdict, whole }
 
@@ -69,7 +69,7 @@ pub type Trace {
   node_of: Map<Party, Size>,
   network: Network,
   // Reads every register that's recorded, whether or not it adds up.
-  watchlist: Watchlist,
+  roster: Roster,
   adjusted: List<Adjustment> = [],
 }
   claim @nodes.size == @network.owners.size
@@ -85,7 +85,7 @@ pub type Trace {
   }
 
   claim every node in @nodes { node.role != :related or @question.related.has(node.party) }
-  claim @watchlist.business == @question.business
+  claim @roster.business == @question.business
   // A party has only one node, which is never a register's unlisted shares or its pool, and a
   // person is always an ultimate holder.
   claim every at, node in @nodes {
@@ -167,7 +167,7 @@ export fn Trace.new(question: Question) -> Trace fails BadMember {
       and result.share_at(question.business) == whole
       and result.network.owners.all(known => known is none)
       and result.nodes.all(node => node.role != :ultimate)
-      and result.watchlist.lines.is_empty()
+      and result.roster.lines.is_empty()
       and result.adjusted.is_empty()
   }
 
@@ -200,7 +200,7 @@ export fn Trace.new(question: Question) -> Trace fails BadMember {
     }
   }
 
-  Trace { question, nodes, node_of, network: start, watchlist: Watchlist.new(question.business) }
+  Trace { question, nodes, node_of, network: start, roster: Roster.new(question.business) }
 }
 
 // A company to look up, and how much of the business is waiting there to be explained.
@@ -270,11 +270,11 @@ export fn Trace.record(edit self, company: Str, answer: Answer) fails Unwanted {
 
   // Every line of a recorded register counts toward a member's listing and toward the ids that are
   // filed both ways, and nothing else does.
-  claim @watchlist.lines
+  claim @roster.lines
     == if succeeds and answer is :register(register) {
-      old @watchlist.lines + register.holdings
+      old @roster.lines + register.holdings
     } else {
-      old @watchlist.lines
+      old @roster.lines
     }
 
   // **No silent adjustment.** The company joins the end of the list just if its register is
@@ -332,7 +332,7 @@ export fn Trace.record(edit self, company: Str, answer: Answer) fails Unwanted {
 
   match answer {
     :register(register) => {
-      @watchlist.read(register.holdings)
+      @roster.read(register.holdings)
       @follow(at, register.tally())
       if register.adjusted_total() is some(listed) {
         @adjusted.push(Adjustment { company, listed, issued: register.issued })
@@ -476,7 +476,7 @@ fn Trace.node_for(edit self, party: Party, role: Role) -> Size {
 // Nodes may have been added, but the earlier ones are as they were.
 spec fn Trace.extends(self, earlier: Trace) -> Bool {
   @question == earlier.question
-    and @watchlist.lines == earlier.watchlist.lines
+    and @roster.lines == earlier.roster.lines
     and @adjusted == earlier.adjusted
     and earlier.nodes.is_prefix_of(@nodes)
     and earlier.network.flow.amounts.is_prefix_of(@network.flow.amounts)

@@ -35,9 +35,9 @@ fn Trace.joint(self, totals: Totals, chains: Chains) -> Joint {
 fn Trace.member(self, party: Party, chains: Chains) -> Member {
   proved require chains.node_count() == @nodes.size
   claim result.party == party and result.share == @credited_to(party)
-  claim result.listing == listing_in(@watchlist.lines, party)
+  claim result.listing == listing_in(@roster.lines, party)
 
-  listing = @watchlist.listing_of(party)
+  listing = @roster.listing_of(party)
   node = @node_of.get(party) else return Member { party, share: 0, chains: [], listing }
   Member { party, share: @amount_at(node), chains: @chains_to(node, chains), listing }
 }

@@ -343,7 +343,7 @@ spec fn Trace.is_right_jointly(self, joint: Joint) -> Bool {
   joint.members.map(member => member.party) == @question.members()
     and (every member in joint.members {
       member.share == @credited_to(member.party)
-        and member.listing == listing_in(@watchlist.lines, member.party)
+        and member.listing == listing_in(@roster.lines, member.party)
     })
     and joint.bounds.lower == joint.members.sum(member => member.share) == @joint_least()
     and joint.bounds.upper == @joint_most()

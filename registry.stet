@@ -78,7 +78,7 @@ data Seen { as_person: Bool = false, as_company: Bool = false }
 fn Seen.is_both(self, is_business: Bool) -> Bool { @as_person and (@as_company or is_business) }
 
 // Notes how each id is named in the registers that it reads.
-pub type Watchlist {
+pub type Roster {
   pub readonly business: Text,
   seen: Map<Text, Seen> = Map(),
   pub readonly filed_both_ways: List<Text> = [],
@@ -92,19 +92,19 @@ pub type Watchlist {
 
   claim @filed_both_ways == both_ways_in(@business, @lines)
 
-pub fn Watchlist.new(business: Str) -> Watchlist {
+pub fn Roster.new(business: Str) -> Roster {
   claim result.business == business and result.lines.is_empty()
 
-  Watchlist { business }
+  Roster { business }
 }
 
-pub fn Watchlist.read(edit self, lines: [Holding]) {
+pub fn Roster.read(edit self, lines: [Holding]) {
   claim @lines == old @lines + lines and @business == old @business
 
   for line in lines { @read_line(line) }
 }
 
-fn Watchlist.read_line(edit self, line: Holding) {
+fn Roster.read_line(edit self, line: Holding) {
   claim @lines == old @lines + [line] and @business == old @business
 
   id = line.holder.id()
@@ -120,7 +120,7 @@ fn Watchlist.read_line(edit self, line: Holding) {
   @lines = proof_only(@lines + [line])
 }
 
-pub fn Watchlist.listing_of(self, party: Party) -> Listing {
+pub fn Roster.listing_of(self, party: Party) -> Listing {
   claim result == listing_in(@lines, party)
 
   seen = @seen.get(party.id()) else return :not_listed

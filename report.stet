@@ -91,16 +91,15 @@ export fn Trace.report(self, max_chains: Size = 3) -> Report {
   claim result.parent?.holder == @question.parent.map(id => Party.company(id))
 
   // **No silent miss.** The parent is called listed exactly when a recorded register names it.
-  claim result.parent_listing
-    == @question.parent.map(id => listing_in(@watchlist.lines, :company(id)))
+  claim result.parent_listing == @question.parent.map(id => listing_in(@roster.lines, :company(id)))
 
   // **No silent split.** An id is listed, once, exactly when it's filed both ways.
   claim every id: Text {
     result.filed_both_ways.count(each => each == id)
-      == if is_filed_both_ways(@question.business, @watchlist.lines, id) { 1 } else { 0 }
+      == if is_filed_both_ways(@question.business, @roster.lines, id) { 1 } else { 0 }
   }
 
-  claim result.filed_both_ways == both_ways_in(@question.business, @watchlist.lines)
+  claim result.filed_both_ways == both_ways_in(@question.business, @roster.lines)
   claim result.adjusted == @adjusted
 
   // **True bounds,** and verdicts that come from them.
@@ -163,7 +162,7 @@ export fn Trace.report(self, max_chains: Size = 3) -> Report {
   Report {
     joint: if @question.related.is_empty() { none } else { @joint(totals, chains) },
     parent,
-    parent_listing: @question.parent.map(id => @watchlist.listing_of(:company(id))),
+    parent_listing: @question.parent.map(id => @roster.listing_of(:company(id))),
     holders,
     unseen_bounds,
     unseen_verdict: @question.threshold.verdict(unseen_bounds),
@@ -171,7 +170,7 @@ export fn Trace.report(self, max_chains: Size = 3) -> Report {
     attributed: totals.ultimate + totals.parent + totals.related,
     unresolved: totals.waiting + totals.stuck,
     rounding: @network.flow.rounding,
-    filed_both_ways: @watchlist.filed_both_ways,
+    filed_both_ways: @roster.filed_both_ways,
     adjusted: @adjusted,
   }
 }
