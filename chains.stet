@@ -1,7 +1,8 @@
 // Finds the chains of holdings that carry the most of a business to each party.
 
 import ./flow { Split, portion }
-import ./network { business, stays_within }
+import ./network { business }
+import ./routes { stays_within }
 import ./shares { Share, whole }
 
 // The top of a chain. `below` is the position of the rest of it, which chains share.

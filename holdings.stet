@@ -14,6 +14,7 @@ import ./network { Network }
 import ./registry {
   Answer, Listing, Party, Register, Tally, Roster, both_ways_in, is_filed_both_ways, listing_in,
 }
+import ./routes { are_marked }
 import ./shares { Bounds, Share, Threshold, Verdict, whole }
 
 // Who owns more than `threshold` of `business`? Any parent and the related parties are the
@@ -436,6 +437,13 @@ fn Trace.pool_small_holders(edit self, company: Size, split: Split) -> Split {
       == split.stakes[..at].sum(each => each.weight)
     invariant every truth: Truth {
       truth.through(members) + truth.through(stakes) == truth.through(split.stakes[..at])
+    }
+
+    invariant every marks: List<Bool> {
+      if are_marked(marks, split) {
+        (every each in members { marks.get(each.owner) == true })
+          and every each in stakes { marks.get(each.owner) == true }
+      }
     }
 
     if @nodes[stake.owner].party is :person(_) and stake.weight <= split.total / 100 {

@@ -298,7 +298,7 @@ test "loops don't multiply the work that a register's small holders make" (seed:
     register = registers[lookup.company.to_int() else panic("an id is a number")]
     trace.record(lookup.company, :register(register))
     lines += register.holdings.size
-    stakes = trace.network.routes.sum(route => route?.stakes.size else 0)
+    stakes = trace.network.routes.splits.sum(route => route?.stakes.size else 0)
     expect stakes <= lines + 3 * company_count * company_count
   }
 }

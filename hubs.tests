@@ -44,7 +44,9 @@ fn random_federation(seed: u64) -> Federation {
 }
 
 // Each lookup takes time in proportion to the routes, which are also most of a trace's memory.
-fn Trace.route_size(self) -> Int { @network.routes.sum(route => route?.stakes.size else 0) }
+fn Trace.route_size(self) -> Int {
+  @network.routes.splits.sum(route => route?.stakes.size else 0)
+}
 
 test "loops through a few hubs don't multiply the work, whoever else holds their members" {
   federation = random_federation(u64(each(0..20)))

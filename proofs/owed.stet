@@ -4,46 +4,85 @@
 part of network
 
 // The node is marked, or else it only stands for nodes that are, as a pool does.
-spec fn is_inside(marks: [Bool], routes: [Split?], node: Int) -> Bool {
+spec fn is_inside(marks: [Bool], owners: [Split?], routes: Routes, node: Int) -> Bool {
   marks.get(node) == true
-    or (0 <= node < routes.size and routes[node] is some(route) and are_marked(marks, route))
+    or (routes.has(node)
+      and node < owners.size
+      and owners[node] is some(split)
+      and are_marked(marks, split))
 }
 
-spec fn ends_inside(marks: [Bool], routes: [Split?], split: Split) -> Bool {
-  every stake in split.stakes { is_inside(marks, routes, stake.owner) }
+spec fn ends_inside(marks: [Bool], owners: [Split?], routes: Routes, split: Split) -> Bool {
+  every stake in split.stakes { is_inside(marks, owners, routes, stake.owner) }
 }
 
-spec fn routes_stay_inside(marks: [Bool], routes: [Split?]) -> Bool {
-  every node, known in routes {
-    if marks.get(node) == true and known is some(route) { ends_inside(marks, routes, route) }
+spec fn routes_stay_inside(marks: [Bool], owners: [Split?], routes: Routes) -> Bool {
+  every node, known in routes.splits {
+    if is_inside(marks, owners, routes, node) and known is some(route) {
+      ends_inside(marks, owners, routes, route)
+    }
   }
 }
 
-spec fn is_all_inside(marks: [Bool], routes: [Split?], flow: Flow) -> Bool {
-  every node, amount in flow.amounts { amount == 0 or is_inside(marks, routes, node) }
+spec fn all_inside(marks: [Bool], owners: [Split?], routes: Routes) -> [Bool] {
+  claim result.size == owners.size
+  claim every node in 0..owners.size { result[node] == is_inside(marks, owners, routes, node) }
+
+  range_list(0, owners.size).map(node => is_inside(marks, owners, routes, node))
+}
+
+proof fn new_route_stays_inside(
+  marks: [Bool],
+  known: [Split?],
+  earlier: Routes,
+  later: Routes,
+  company: Size,
+  owners: Split,
+  pooled: Split,
+) {
+  require company < known.size == earlier.splits.size and known[company] is none
+  require not earlier.has(company) and later.are_after(earlier, company, pooled)
+  require every stake in pooled.stakes { stake.owner < known.size }
+  require if is_closed(marks, known) { routes_stay_inside(marks, known, earlier) }
+  require if are_marked(marks, owners) { ends_inside(marks, known, earlier, pooled) }
+
+  spec after = known.with_item_at(company, owners)
+
+  claim if is_closed(marks, after) { routes_stay_inside(marks, after, later) }
+
+  if is_closed(marks, after) {
+    prove is_closed(marks, known)
+    spec inside = all_inside(marks, after, later)
+    prove is_closed(inside, earlier.splits)
+    prove not inside[company] or are_marked(inside, pooled)
+    prove is_closed(inside, later.splits)
+  }
 }
 
 // If marked nodes own all of each other and all have routes, none is in the order from `first` on.
 proof fn no_circle_has_routes(network: Network, marks: [Bool], first: Int) {
-  require 0 <= first <= network.order.size
+  spec routes = network.routes
+
+  require 0 <= first <= routes.order.size
   require marks.size == network.owners.size, is_closed(marks, network.owners)
   require every node, is_marked in marks { not is_marked or network.passes_on(node) }
-  claim every at in first..network.order.size {
-    not is_inside(marks, network.routes, network.order[at])
+
+  claim every at in first..routes.order.size {
+    not is_inside(marks, network.owners, routes, routes.order[at])
   }
 
-  decreases network.order.size - first
+  decreases routes.order.size - first
 
-  if first < network.order.size {
+  if first < routes.order.size {
     no_circle_has_routes(network, marks, first + 1)
 
     // The marks are closed, so the network's claim about routes applies to them.
-    prove routes_stay_inside(marks, network.routes)
-    spec node = network.order[first]
-    if is_inside(marks, network.routes, node) and network.routes[node] is some(route) {
+    prove routes_stay_inside(marks, network.owners, routes)
+    spec node = routes.order[first]
+    if is_inside(marks, network.owners, routes, node) and routes.splits[node] is some(route) {
       // Its route would lead to another such node, which would have to come later.
       spec next = route.stakes[0].owner
-      prove is_inside(marks, network.routes, next) and sends(network.routes, node, next)
+      prove is_inside(marks, network.owners, routes, next) and sends(routes.splits, node, next)
     }
   }
 }

@@ -1,6 +1,6 @@
 // Why the routes stay free of loops.
 
-part of network
+part of routes
 
 proof fn both_parts_go_one_way(routes: [Split?], nodes: [Size], marks: [Bool]) {
   require goes_one_way(routes, nodes), every node in nodes { node < marks.size }
