@@ -147,6 +147,7 @@ They show that the bounds are true, but not that they're close together. It's pr
 ## What's only tested
 Every step of 11,000 generated groups of up to five companies, 3,500 of them with related parties, is compared with exact arithmetic, both in the order of `next_lookup` and in a shuffled one. Their registers include some that can't be true, some that are adjusted, and some with lines of no shares.
 - That the bounds are tight: each holder, gap and waiting company has all the share that leads to it, apart from rounding. With ordinary stakes little is lost to rounding, but a loop that hardly leaks can lose much more.
+- That the same holds of groups with up to three cooperatives and 200 firms, which are compared with passing shares on lap by lap, and that the work for those stays in proportion to their registers.
 - That rounding is left out when it should be, so that both bounds are the exact share under the four conditions above.
 - That a real group's ownership, worked out separately, is one of the solutions that the proof covers. This uses 600 groups with small stakes, both for each holder and for some members together.
 - That when `is_settled` is false, some real answers do change a verdict.
@@ -163,5 +164,7 @@ The proofs stop at the library's edge. What Rust passes in, such as a threshold 
 
 ## Speed
 Loops are summed at once and not lap by lap, so one that hardly leaks costs no more than any other. On one core, 10,000 lookups in a tree or a ring take under half a second in all, and 100,000 in a tree take 60 to 90 s. A company with 100,000 people in its register and 300 cross-holdings takes about half a second. The slow case is a group that's all one tangle of loops: 300 companies take 0.05 s, 1,500 take 6 s, and 2,400 take 30 s and 85 MB. hosts/rust/tests/large.rs has these cases. Every company that holds shares in a tangle adds to its cost, even before it's looked up, but people with 1% or less add little.
+
+Loops that all go through a few companies aren't a tangle. A cooperative of 2,000 firms that holds a stake in each, where each firm also has 30 other holders of any size, takes 2 to 3 s and 55 MB for 1,540 lookups (hosts/rust/tests/cooperative.rs). Each lookup costs in proportion to the holders found so far, so 6,000 firms take about 30 s and 160 MB. Eight such cooperatives that share the 2,000 firms take about 45 s, and more than eight on the same loops cost what a tangle does, which is minutes at that size.
 
 A question with 100,000 related parties in one register takes about a quarter of a second. Each call of `is_settled` looks at them all, so 10,000 lookups with 40,000 related people take the case tool about 11 s.

@@ -1,7 +1,7 @@
 // Carries a business's shares up through the companies whose owners are known.
 //
-// A route lists every exit, so each loop through a company would copy its whole register. A pool
-// is a node that stands for many owners who can't be in a loop, and makes them a single exit.
+// The route of a company that closes a loop lists every exit. A pool is a node that stands for many
+// owners who can't be in a loop, and makes them a single exit.
 
 part proofs/owed
 

@@ -3,10 +3,24 @@
 // Pushing shares round a loop until they drain away can take billions of laps, or never end. So
 // when a company closes a loop, one trial lap measures where its shares leave the loop, and those
 // exits become its route. That adds up every lap at once.
+//
+// Those exits include all of a *hub's,* which is a company on the loop with a wide route, such as a
+// cooperative. If each of its members got a copy, every later lap would go through all the copies.
+// So the hubs' routes are taken out, and put back after the company's, as if they had closed the
+// loop. The member then keeps its own short route, and only the hubs list the exits.
 
 part proofs/routes
 
 import ./flow { Flow, Scale, Split, Truth, keeps_marks }
+
+// A route with no more stakes than this is cheap to copy, so it isn't a hub's.
+const narrow_route = 32
+
+// Each hub that's put back costs a lap.
+const max_hubs = 8
+
+// Loops with over this many times the stakes of their widest routes are a tangle, with no hubs.
+const tangle_ratio = 4
 
 pub type Routes {
   // Each node's route. A node with none keeps what reaches it.
@@ -62,14 +76,19 @@ spec fn goes_one_way(routes: [Split?], nodes: [Size]) -> Bool {
   }
 }
 
-// The company has been given a route, and all that held of both its owners and the earlier routes
-// holds of these.
+// The company has been given a route to these owners, and no other node has gained or lost one.
 pub spec fn Routes.are_after(self, earlier: Routes, company: Int, owners: Split) -> Bool {
   @splits.size == earlier.splits.size
     and (every node in 0..@splits.size { @has(node) == (node == company or earlier.has(node)) })
-    and (every truth: Truth {
-      if fits(truth, earlier.splits) and truth.allows(company, owners) { fits(truth, @splits) }
-    })
+    and @keeps_to(earlier, company, owners)
+}
+
+// These routes credit nobody with more, and lead nowhere else, than the earlier ones and the
+// company's owners do.
+spec fn Routes.keeps_to(self, earlier: Routes, company: Int, owners: Split) -> Bool {
+  (every truth: Truth {
+    if fits(truth, earlier.splits) and truth.allows(company, owners) { fits(truth, @splits) }
+  })
     and every marks: List<Bool> {
       if is_closed(marks, earlier.splits)
           and (marks.get(company) != true or are_marked(marks, owners)) {
@@ -102,11 +121,107 @@ pub fn Routes.add_routed_node(edit self, route: Split) {
 
 // Gives a company a route to its owners. Returns false if its shares could never leave a loop.
 pub fn Routes.add(edit self, company: Size, owners: Split) -> Bool {
-  proved require company < @splits.size and not @has(company)
-  proved require every stake in owners.stakes { stake.owner < @splits.size }
+  proved require @can_add(company, owners)
   claim if result { @are_after(old self, company, owners) } else { identical(self, old self) }
 
   leads_back = @leading_back(company)
+  hubs = @hubs_on_loops(owners, leads_back)
+  if not hubs.is_empty() and @with_hubs_last(company, owners, hubs) is some(routes) {
+    self = routes
+    return true
+  }
+
+  @add_last(company, owners, leads_back)
+}
+
+spec fn Routes.can_add(self, company: Size, owners: Split) -> Bool {
+  company < @splits.size
+    and not @has(company)
+    and every stake in owners.stakes { stake.owner < @splits.size }
+}
+
+// A node on a loop, and how many stakes its route has.
+data Stop { node: Size, width: Size }
+
+// Returns the hubs that a company's shares would go through on their way back to it, widest last.
+// The choice only affects the time that lookups take, and the rounding.
+fn Routes.hubs_on_loops(self, owners: Split, leads_back: [Bool]) -> Set<Size> {
+  proved require leads_back.size == @splits.size
+  proved require every stake in owners.stakes { stake.owner < @splits.size }
+  claim every hub in result { @has(hub) }
+
+  if not owners.stakes.any(stake => leads_back[stake.owner]) { return Set() }
+
+  var is_reached = List.filled(@splits.size, false), looped = List<Stop>(), stake_count = 0
+  for stake in owners.stakes { is_reached[stake.owner] = true }
+  for node in @order {
+    invariant every each in looped { @has(each.node) }
+
+    if not is_reached[node] or not leads_back[node] { continue }
+
+    route = @splits[node] else never
+    looped.push(Stop { node, width: route.stakes.size })
+    stake_count += route.stakes.size
+
+    // No route is wider than the network, so this spares most of the search in a tangle.
+    if stake_count > tangle_ratio * max_hubs * @splits.size { return Set() }
+    for stake in route.stakes { is_reached[stake.owner] = true }
+  }
+
+  // A node that's alone on the loops is their hub, even if the company is the wide one.
+  own_width = owners.stakes.size
+  if looped is [only] and @is_wide(max(only.width, own_width)) { return Set.of([only.node]) }
+  if not looped.any(each => @is_wide(each.width)) { return Set() }
+
+  wide =
+    looped.filter(each => each.width > max(own_width, narrow_route)).sorted_by(hub => hub.width)
+  hubs = wide.last_items(max_hubs)
+  if stake_count > tangle_ratio * hubs.sum(hub => Int(hub.width)) { return Set() }
+  Set.of(hubs.map(hub => hub.node))
+}
+
+// Whether it would be costly for each of a route's owners to get a copy. While the copies' stakes
+// are fewer than the nodes, they cost less than taking the route out and putting it back.
+fn Routes.is_wide(self, width: Size) -> Bool {
+  width > narrow_route and i128(width) * i128(width) > i128(@splits.size)
+}
+
+// Returns the routes with the company added before the hubs. It returns none if a loop then seems
+// closed, since a closed loop has to be reported at the company, and not at a hub.
+fn Routes.with_hubs_last(self, company: Size, owners: Split, hubs: Set<Size>) -> Routes? {
+  proved require @can_add(company, owners) and every hub in hubs { @has(hub) }
+  claim if result is some(routes) { routes.are_after(self, company, owners) }
+
+  var routes = @without(hubs)
+  if not routes.add_last(company, owners, routes.leading_back(company)) { return none }
+  for hub in hubs {
+    invariant routes.splits.size == @splits.size and routes.keeps_to(self, company, owners)
+    invariant every node in 0..@splits.size {
+      routes.has(node) == (node == company or (@has(node) and not _rest.has(node)))
+    }
+
+    route = @splits[hub] else never
+    if not routes.add_last(hub, route, routes.leading_back(hub)) { return none }
+  }
+
+  routes
+}
+
+fn Routes.without(self, nodes: Set<Size>) -> Routes {
+  claim result.splits.size == @splits.size
+  claim every node, route in result.splits {
+    route == if nodes.has(node) { none } else { @splits[node] }
+  }
+
+  splits = List.filled_by(@splits.size, node => if nodes.has(node) { none } else { @splits[node] })
+  Routes { splits, order: @order.filter(node => not nodes.has(node)) }
+}
+
+// Adds the company and changes no other route, so its own lists the exits of any loops.
+fn Routes.add_last(edit self, company: Size, owners: Split, leads_back: [Bool]) -> Bool {
+  proved require @can_add(company, owners) and @all_lead_back(company, leads_back)
+  claim if result { @are_after(old self, company, owners) } else { identical(self, old self) }
+
   proof both_parts_go_one_way(@splits, @order, leads_back)
   below = @order.filter(node => leads_back[node])
   onward = [company] + @order.filter(node => not leads_back[node])
@@ -161,12 +276,7 @@ fn Routes.route_around_loops(
 // Marks a company, and each node whose routes lead to it.
 fn Routes.leading_back(self, company: Size) -> List<Bool> {
   proved require company < @splits.size and @splits[company] is none
-  claim result.size == @splits.size and result[company]
-  claim every node, is_marked in result {
-    not is_marked or node == company or @splits[node] is not none
-  }
-
-  claim every node in @order { is_marked_if_due(@splits, result, node) }
+  claim @all_lead_back(company, result)
 
   var leads_back = List.filled(@splits.size, false)
   leads_back[company] = true
@@ -181,6 +291,13 @@ fn Routes.leading_back(self, company: Size) -> List<Bool> {
   }
 
   leads_back
+}
+
+spec fn Routes.all_lead_back(self, company: Size, marks: [Bool]) -> Bool {
+  company < marks.size == @splits.size
+    and marks[company]
+    and (every node, is_marked in marks { not is_marked or node == company or @has(node) })
+    and every node in @order { is_marked_if_due(@splits, marks, node) }
 }
 
 // A node that sends to a marked one is marked too.
