@@ -30,7 +30,7 @@ None.
 - A holder exactly at the threshold is at or below it.
 - An adjusted company is listed even if no share has reached it, or its register closes a circle.
 - After the gaps, the case tool prints a warning for each id that's filed both ways, and then the adjusted companies.
-- Where there are loops, only a holder's first chain is sure to be its largest. Asking for more chains finds more of the others. Chains don't affect the bounds.
+- Where there are loops, only a holder's first chain is sure to be its largest. Asking for more chains nearly always finds more of the others, but can lose one. Chains don't affect the bounds.
 - Shares that a company holds in itself are left out of its total, like any other loop.
 - A share that ends in a circle of companies with no outside owner is unresolved. It may be anybody's, so it stays in every upper bound. It's reported at the company whose register closed the circle. A circle that leaks less than 10^-18 a lap may be reported that way too.
 - Rounding is always down, and a loop that hardly leaks multiplies it. It's in every upper bound while any company is unanswered. After that it's left out for each holder who can own no part of a share that was rounded, or of a loop whose sum was. Anybody may own a gap or a member company, so if one of their shares was rounded, it stays in for all.
