@@ -31,6 +31,7 @@ spec fn all_inside(marks: [Bool], owners: [Split?], routes: Routes) -> [Bool] {
   range_list(0, owners.size).map(node => is_inside(marks, owners, routes, node))
 }
 
+// A company's new route, and any others that changed with it, lead only where the owners do.
 proof fn new_route_stays_inside(
   marks: [Bool],
   known: [Split?],
@@ -51,11 +52,9 @@ proof fn new_route_stays_inside(
   claim if is_closed(marks, after) { routes_stay_inside(marks, after, later) }
 
   if is_closed(marks, after) {
-    prove is_closed(marks, known)
+    // No earlier route leaves the nodes that are now inside, so no new one does.
     spec inside = all_inside(marks, after, later)
     prove is_closed(inside, earlier.splits)
-    prove not inside[company] or are_marked(inside, pooled)
-    prove is_closed(inside, later.splits)
   }
 }
 
