@@ -1,16 +1,5 @@
 //! Reads what the case tool prints about an id that's filed both as a person and as a company.
-use std::{fs, path::Path, process::Command};
-
-/// Returns what's printed for the arguments after the registry, whose lines end at each `;`.
-/// `file` has to be the test's own.
-fn printed(file: &str, registry: &str, args: &str) -> String {
-    let path = Path::new(env!("CARGO_TARGET_TMPDIR")).join(file);
-    fs::write(&path, registry.replace(';', "\n")).unwrap();
-    let mut command = Command::new(env!("CARGO_BIN_EXE_case-tool"));
-    let output = command.arg(path).args(args.split(' ')).output().unwrap();
-    assert!(output.status.success());
-    String::from_utf8(output.stdout).unwrap()
-}
+use crate::tool::printed;
 
 fn warning(id: &str) -> String {
     format!("Warning: {id} is filed both as a person and as a company, which are counted apart\n")
@@ -21,7 +10,7 @@ fn a_parent_gets_a_warning_once_a_register_names_a_person_with_its_id() {
     let registry = "register Bakery 100; company Apex 30; company Mills 40; person Ann 30;
         register Mills 1; person Apex 1";
     assert_eq!(
-        printed("parent_both_ways.txt", registry, "Bakery 1/2 10 Apex"),
+        printed(registry, "Bakery 1/2 10 Apex"),
         "\
 Looking up Bakery
 Looking up Mills
@@ -39,7 +28,7 @@ Warning: Apex is filed both as a person and as a company, which are counted apar
 "
     );
 
-    let earlier = printed("parent_both_ways.txt", registry, "Bakery 1/2 1 Apex");
+    let earlier = printed(registry, "Bakery 1/2 1 Apex");
     assert!(!earlier.contains("Looking up Mills") && !earlier.contains("Warning"));
 }
 
@@ -48,7 +37,7 @@ fn two_holders_with_one_id_are_told_apart_by_their_kinds() {
     let registry = "register Bakery 100; company Trust 35; company Mills 25; person Ann 40;
         register Mills 1; person Trust 1; ownerless Trust";
     assert_eq!(
-        printed("foundation.txt", registry, "Bakery 1/2 10"),
+        printed(registry, "Bakery 1/2 10"),
         "\
 Looking up Bakery
 Looking up Trust
@@ -71,13 +60,13 @@ Warning: Trust is filed both as a person and as a company, which are counted apa
 fn a_person_with_the_id_of_the_business_gets_a_warning() {
     let registry = "register Bakery 100; company Mills 50; company Apex 45; person Ann 5;
         register Mills 10; person Bakery 4; person Ann 6";
-    let text = printed("own_id.txt", registry, "Bakery 1/2 10 Apex");
+    let text = printed(registry, "Bakery 1/2 10 Apex");
     assert!(text.contains("\n  Apex: 45.0000% to 45.0000%, at or below the threshold\n"));
     assert!(text.contains("\n  person Bakery: 20.0000% to "));
     assert!(text.ends_with(&warning("Bakery")));
 
     let in_a_loop = registry.replace("person Bakery", "company Bakery");
-    let text = printed("own_id.txt", &in_a_loop, "Bakery 1/2 10 Apex");
+    let text = printed(&in_a_loop, "Bakery 1/2 10 Apex");
     assert!(text.contains("\n  Apex: 56.2500% to 56.2500%, above the threshold\n"));
     assert!(!text.contains("Warning"));
 }
@@ -86,7 +75,7 @@ fn a_person_with_the_id_of_the_business_gets_a_warning() {
 fn the_warnings_come_after_the_gaps_and_before_the_adjusted_companies() {
     let registry = "register Bakery 1000; person Abbey 0; person Mills 0; company Mills 1001;
         company Abbey 0";
-    let text = printed("warned_twice.txt", registry, "Bakery 1/2 10 Apex --person Ann");
+    let text = printed(registry, "Bakery 1/2 10 Apex --person Ann");
     let gap = "  100.0000% at Mills: not in the registry\n";
     let adjusted = "Adjusted Bakery: 1001 shares listed, 1000 issued\n";
     assert!(text.ends_with(&[gap, &warning("Mills"), &warning("Abbey"), adjusted].concat()));
