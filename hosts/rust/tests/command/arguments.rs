@@ -16,6 +16,18 @@ fn a_threshold_that_is_not_a_fraction_gets_the_usage_message() {
 }
 
 #[test]
+fn a_threshold_that_is_no_share_is_named_in_the_error() {
+    for args in ["Bakery 3/2 10", "Bakery 1/0 10"] {
+        assert!(refusal(SAMPLE, args).contains("threshold"), "{args}");
+    }
+}
+
+#[test]
+fn a_negative_number_of_lookups_gets_the_usage_message() {
+    assert_gets_usage(b"Bakery 1/2 -1");
+}
+
+#[test]
 fn a_refused_member_is_named_in_the_error() {
     let error = |members| refusal(SAMPLE, format!("Bakery 1/2 10 {members}"));
     assert_eq!(error("--person Ann --person Ann"), "the person Ann is named twice\n");

@@ -80,3 +80,21 @@ fn the_warnings_come_after_the_gaps_and_before_the_adjusted_companies() {
     let adjusted = "Adjusted Bakery: 1001 shares listed, 1000 issued\n";
     assert!(text.ends_with(&[gap, &warning("Mills"), &warning("Abbey"), adjusted].concat()));
 }
+
+#[test]
+fn naming_a_member_does_not_file_its_id_either_way() {
+    let registry = "register Bakery 100; person Apex 60; person Ann 40";
+    let text = printed(registry, "Bakery 1/2 10 Apex --person Bakery");
+    assert!(text.contains(
+        "
+Together: 0.0000% to 0.0000%, at or below the threshold
+  company Apex: 0.0000%
+    warning: Apex is listed only as a person, so check its kind
+  person Bakery: 0.0000%
+    warning: no register read so far lists Bakery, so check its id
+Parent
+"
+    ));
+    assert!(text.contains("\nUltimate holders\n  Apex: 60.0000%"));
+    assert!(!text.contains("Warning"));
+}

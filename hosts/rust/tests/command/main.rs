@@ -5,7 +5,9 @@ mod adjusted;
 mod arguments;
 mod both_ways;
 mod cooperative;
+mod gaps;
 mod parent_lines;
 mod printed_sums;
+mod registry_file;
 mod related;
 mod sample;

@@ -51,3 +51,30 @@ fn a_parent_with_exactly_half_is_cleared() {
         ]
     );
 }
+
+#[test]
+fn a_repeated_line_is_added_up_with_no_sign_of_it() {
+    let registry = "register Bakery 100; company Apex 30; company Apex 30; person Ann 40";
+    assert_eq!(
+        parent_lines(registry, "Apex"),
+        ["  Apex: 60.0000% to 60.0000%, above the threshold", "    60.0000% by Apex > Bakery"]
+    );
+
+    let text = printed(registry, "Bakery 1/2 10 Apex");
+    assert!(text.ends_with("\nAttributed 100.0000%, unresolved 0.0000%, rounding 0.0000%\n"));
+    assert!(!text.to_lowercase().contains("warning"));
+}
+
+#[test]
+fn a_line_of_no_shares_silences_the_warning_about_spelling() {
+    let registry =
+        "register Bakery 100; company Apex 0; company APEX 60; person Ann 40; ownerless APEX";
+    assert_eq!(
+        parent_lines(registry, "Apex"),
+        ["  Apex: 0.0000% to 0.0000%, at or below the threshold"]
+    );
+
+    let text = printed(registry, "Bakery 1/2 10 Apex");
+    assert!(text.contains("Ultimate holders\n  APEX: 60.0000% to 60.0000%, above the threshold\n"));
+    assert!(!text.to_lowercase().contains("warning"));
+}
