@@ -6,7 +6,7 @@
 // A panic could close a trace whose lookups have been paid for.
 must not panic
 
-part report, joint, meaning, proofs/bounds, proofs/joint, proofs/later, proofs/possible
+part report, joint, standing, meaning, proofs/bounds, proofs/joint, proofs/later, proofs/possible
 
 import ./chains { Chains }
 import ./flow { Scale, Split, Stake, Truth, keeps_marks }

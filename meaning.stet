@@ -2,9 +2,12 @@
 
 part of holdings
 
+// A holder is known by the number of its node. This number stands for one who hasn't been found.
+spec fn Trace.unseen_holder(self) -> Int { @nodes.size }
+
 // The truth could be how much of each node this holder owns, for all that the trace has been told.
 // It's counted in any units, in which `truth.of(holder)` is 100%. It leaves open who owns each
-// member company and gap. A holder who hasn't been found is numbered after the last node.
+// member company and gap.
 spec fn Trace.is_possible(self, truth: Truth, holder: Int) -> Bool {
   (every owned in truth.owned { owned <= truth.of(holder) })
     and (every at, node in @nodes { node.role != :ultimate or at == holder or truth.of(at) == 0 })
@@ -18,7 +21,7 @@ spec fn Trace.is_possible(self, truth: Truth, holder: Int) -> Bool {
 // **The bounds are about something.** However much of each member company and gap the holder owns,
 // some possible truth agrees. So `is_possible` rules out no way of filling the gaps.
 pub proof fn every_filling_is_possible(trace: Trace, holder: Int, filling: Truth) {
-  require holder == trace.nodes.size or trace.nodes.get(holder)?.role is some(:ultimate | :parent)
+  require trace.is_holder(holder)
   require filling.owned.size == trace.nodes.size + 1 and is_fraction_of(filling, holder)
   require every at, node in trace.nodes {
     node.role != :ultimate or at == holder or filling.of(at) == 0
@@ -115,7 +118,7 @@ spec fn Trace.unowed_rounding(self, node: Int) -> Int {
 
 // The parent, an ultimate holder, or one who hasn't been found.
 spec fn Trace.is_holder(self, node: Int) -> Bool {
-  node == @nodes.size or @nodes.get(node)?.role is some(:ultimate | :parent)
+  node == @unseen_holder() or @nodes.get(node)?.role is some(:ultimate | :parent)
 }
 
 // The bounds that a report gives a node. One that isn't a holder, or not yet, has an unseen
@@ -224,10 +227,14 @@ spec fn Trace.is_parent_or_among(self, related: [Party], node: Int) -> Bool {
 
 spec fn Trace.is_member_at(self, node: Int) -> Bool { @is_parent_or_among(@question.related, node) }
 
+// In a truth about the members together, they count as one more holder, with this number. They own
+// all of themselves, so that's where the truth keeps its 100%.
+spec fn Trace.joint_holder(self) -> Int { @nodes.size }
+
 // The truth could be how much of each node the members own together. They own all of each member,
-// and none of any other ultimate holder. 100% is the number after the last node's.
+// and none of any other ultimate holder.
 spec fn Trace.is_possible_jointly(self, truth: Truth) -> Bool {
-  all = truth.of(@nodes.size)
+  all = truth.of(@joint_holder())
   (every owned in truth.owned { owned <= all })
     and network.solves(truth, @network.owners)
     and every at, node in @nodes {
@@ -241,29 +248,29 @@ spec fn Trace.is_possible_jointly(self, truth: Truth) -> Bool {
 
 // **The joint bounds are about something too,** however much of each gap the members own.
 pub proof fn every_joint_filling_is_possible(trace: Trace, filling: Truth) {
-  spec unit = trace.nodes.size
+  spec holder = trace.joint_holder()
 
-  require filling.owned.size == unit + 1 and is_fraction_of(filling, unit)
+  require filling.owned.size == trace.nodes.size + 1 and is_fraction_of(filling, holder)
   require every at, node in trace.nodes {
     if trace.is_member_at(at) {
-      filling.of(at) == filling.of(unit)
+      filling.of(at) == filling.of(holder)
     } else {
       node.role != :ultimate or filling.of(at) == 0
     }
   }
 
   claim any truth: Truth {
-    truth.of(unit) > 0
+    truth.of(holder) > 0
       and trace.is_possible_jointly(truth)
       and every at, known in trace.network.owners {
-        known is not none or is_alike_at(truth, filling, unit, at)
+        known is not none or is_alike_at(truth, filling, holder, at)
       }
   }
 
-  spec truth = solved(trace.network.owners, filling, unit, unit)
-  is_solved(trace.network.owners, filling, unit, unit)
-  prove every at in 0..unit {
-    if trace.is_member_at(at) { truth.of(at) == truth.of(unit) }
+  spec truth = solved(trace.network.owners, filling, holder, trace.nodes.size)
+  is_solved(trace.network.owners, filling, holder, trace.nodes.size)
+  prove every at in 0..trace.nodes.size {
+    if trace.is_member_at(at) { truth.of(at) == truth.of(holder) }
   } by {
     member_has_role(trace, at)
   }
@@ -275,9 +282,9 @@ pub proof fn every_joint_filling_is_possible(trace: Trace, filling: Truth) {
 spec fn Trace.encloses_jointly(self, bounds: Bounds) -> Bool {
   every truth: Truth {
     if @is_possible_jointly(truth) {
-      bounds.lower * truth.of(@nodes.size)
+      bounds.lower * truth.of(@joint_holder())
         <= whole * truth.of(network.business)
-        <= bounds.upper * truth.of(@nodes.size)
+        <= bounds.upper * truth.of(@joint_holder())
     }
   }
 }

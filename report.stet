@@ -105,11 +105,11 @@ export fn Trace.report(self, max_chains: Size = 3) -> Report {
   // **True bounds,** and verdicts that come from them.
   claim every finding in result.holders { @is_right(finding, :ultimate) }
   claim if result.parent is some(finding) { @is_right(finding, :parent) }
-  claim @has_bounds(@nodes.size, result.unseen_bounds)
-    and @encloses(result.unseen_bounds, @nodes.size)
+  claim @has_bounds(@unseen_holder(), result.unseen_bounds)
+    and @encloses(result.unseen_bounds, @unseen_holder())
   claim result.unseen_verdict
     == @question.threshold.verdict(result.unseen_bounds)
-    == @verdict_on(@nodes.size)
+    == @verdict_on(@unseen_holder())
 
   // **Nothing counts twice** in the joint bounds, which come just with related parties.
   claim (result.joint is none) == @question.related.is_empty()
@@ -157,8 +157,8 @@ export fn Trace.report(self, max_chains: Size = 3) -> Report {
 
   holders.sort_by(finding => -finding.bounds.lower)
   gaps.sort_by(gap => -gap.share)
-  unseen_bounds = @bounds_of(@nodes.size, totals)
-  proof bounds_enclose(self, unseen_bounds, @nodes.size)
+  unseen_bounds = @unseen_standing(totals).bounds
+  proof bounds_enclose(self, unseen_bounds, @unseen_holder())
   Report {
     joint: if @question.related.is_empty() { none } else { @joint(totals, chains) },
     parent,
@@ -183,7 +183,8 @@ export fn Trace.report(self, max_chains: Size = 3) -> Report {
 export fn Trace.is_settled(self) -> Bool {
   // **No wasted lookups.** It goes on just while enough is waiting to decide such a verdict.
   claim if @question.related.is_empty() {
-    result == every node in 0..=@nodes.size { not (@asks_about(node) and @hangs_on_lookups(node)) }
+    result
+      == every node in 0..=@unseen_holder() { not (@asks_about(node) and @hangs_on_lookups(node)) }
   } else {
     result == not @hangs_jointly_on_lookups()
   }
@@ -191,7 +192,7 @@ export fn Trace.is_settled(self) -> Bool {
   // **It's safe to stop.** No answers could change a verdict that the question asks for.
   claim every later: Trace {
     if result and later.comes_after(self) {
-      every node in 0..=later.nodes.size {
+      every node in 0..=later.unseen_holder() {
         not @asks_about(node) or later.verdict_on(node) == @verdict_on(node)
       }
     }
@@ -208,9 +209,9 @@ export fn Trace.is_settled(self) -> Bool {
   }
 
   totals = @totals()
-  if not @question.related.is_empty() { return not @could_decide_jointly(totals) }
+  if not @question.related.is_empty() { return not @could_decide(@joint_standing(totals)) }
   if @nodes.find_where(node => node.role == :parent) is some(parent) {
-    return not @could_decide(parent, totals)
+    return not @could_decide(@standing_of(parent, totals))
   }
 
   for at, node in @nodes {
@@ -218,10 +219,10 @@ export fn Trace.is_settled(self) -> Bool {
       @nodes[earlier].role != :ultimate or not @hangs_on_lookups(earlier)
     }
 
-    if node.role == :ultimate and @could_decide(at, totals) { return false }
+    if node.role == :ultimate and @could_decide(@standing_of(at, totals)) { return false }
   }
 
-  not @could_decide(@nodes.size, totals)
+  not @could_decide(@unseen_standing(totals))
 }
 
 fn Trace.finding(self, holder: Size, totals: Totals, chains: Chains) -> Finding {
@@ -230,7 +231,7 @@ fn Trace.finding(self, holder: Size, totals: Totals, chains: Chains) -> Finding 
   claim @is_right(result, @nodes[holder].role)
   claim result.holder == @nodes[holder].party and result.bounds.lower == @amount_at(holder)
 
-  bounds = @bounds_of(holder, totals)
+  bounds = @standing_of(holder, totals).bounds
   proof bounds_enclose(self, bounds, holder)
   Finding {
     holder: @nodes[holder].party,
@@ -247,100 +248,4 @@ fn Trace.chains_to(self, holder: Size, chains: Chains) -> List<Chain> {
     companies: found.nodes.map(node => copy @nodes[node].party.id()),
     share: found.share,
   })
-}
-
-// A holder owns what has reached it, and may own all that hasn't reached another ultimate holder,
-// apart from rounding that can't be theirs. One who hasn't been found comes after the last node.
-fn Trace.bounds_of(self, holder: Size, totals: Totals) -> Bounds {
-  proved require @is_holder(holder) and @has_totals(totals)
-  claim @has_bounds(holder, result)
-
-  lower = @network.flow.amounts.get(holder) else 0
-  with_others = if @nodes.get(holder)?.role == :ultimate {
-    totals.ultimate - lower
-  } else {
-    totals.ultimate
-  }
-
-  // While any company is waiting, its answer could still give the holder a part in the rounding.
-  ruled_out = if totals.is_finished { @others_rounding(holder, totals) } else { 0 }
-  Bounds { lower, upper: whole - with_others - ruled_out }
-}
-
-// Returns the rounding if the answers so far give the holder no part in it, and otherwise nothing.
-fn Trace.others_rounding(self, holder: Size, totals: Totals) -> Share {
-  proved require @has_totals(totals)
-  claim result == @unowed_rounding(holder)
-
-  may_be_owed = totals.is_anybody_owed or @network.is_owed.get(holder) == true
-  if may_be_owed { 0 } else { @network.flow.rounding }
-}
-
-fn Trace.could_decide(self, holder: Size, totals: Totals) -> Bool {
-  proved require @is_holder(holder) and @has_totals(totals)
-  claim result == @hangs_on_lookups(holder)
-
-  fall = totals.waiting + if totals.is_finished { 0 } else { @others_rounding(holder, totals) }
-  @question.threshold.could_decide(@bounds_of(holder, totals), rise: totals.waiting, fall)
-}
-
-// How much of the business is with each kind of node. Lookups can only move what's waiting.
-data Totals {
-  ultimate: Share = 0,
-  parent: Share = 0,
-  // This is only the companies, since related people are ultimate holders.
-  related: Share = 0,
-  waiting: Share = 0,
-  stuck: Share = 0,
-  // No company is waiting, not even one whose share rounds to nothing.
-  is_finished: Bool = true,
-  // Rounding is owed to a member company, or a gap that no lookup can fill. Anybody may own those.
-  is_anybody_owed: Bool = false,
-}
-
-spec fn Trace.has_totals(self, totals: Totals) -> Bool {
-  totals.ultimate == @ultimate_total()
-    and totals.parent == @parent_amount()
-    and totals.related == @related_total()
-    and totals.waiting == @waiting_total() <= whole - @network.flow.rounding
-    and totals.is_finished == @is_finished()
-    and totals.is_anybody_owed == any at in 0..@nodes.size { @owes_anybody_at(at) }
-}
-
-fn Trace.totals(self) -> Totals {
-  claim @has_totals(result)
-  claim result.ultimate + result.parent + result.related + result.waiting + result.stuck
-    == @network.flow.amounts.sum()
-
-  var totals = Totals {}
-  for at, share in @network.flow.amounts {
-    invariant totals.parent
-      == if @parent_node() is some(named) and named < at { @parent_amount() } else { 0 }
-    invariant totals.is_finished
-      == every earlier in 0..at { @nodes[earlier].role != :unresolved(:not_looked_up) }
-    invariant totals.is_anybody_owed == any earlier in 0..at { @owes_anybody_at(earlier) }
-
-    match @nodes[at].role {
-      :ultimate => totals.ultimate += share
-      :parent => {
-        totals.parent += share
-        if @network.is_owed[at] { totals.is_anybody_owed = true }
-      }
-      :related => {
-        totals.related += share
-        if @network.is_owed[at] { totals.is_anybody_owed = true }
-      }
-      :unresolved(:not_looked_up) => {
-        totals.waiting += share
-        totals.is_finished = false
-      }
-      :unresolved(_) => {
-        totals.stuck += share
-        if @network.is_owed[at] { totals.is_anybody_owed = true }
-      }
-      :passed_on | :pool => {}
-    }
-  }
-
-  totals
 }

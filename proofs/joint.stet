@@ -88,9 +88,9 @@ proof fn joint_bounds_enclose(trace: Trace, bounds: Bounds) {
 
   prove every truth: Truth {
     if trace.is_possible_jointly(truth) {
-      bounds.lower * truth.of(trace.nodes.size)
+      bounds.lower * truth.of(trace.joint_holder())
         <= whole * truth.of(network.business)
-        <= bounds.upper * truth.of(trace.nodes.size)
+        <= bounds.upper * truth.of(trace.joint_holder())
     }
   } by {
     joint_lower_bound_holds(trace, truth)
@@ -100,10 +100,10 @@ proof fn joint_bounds_enclose(trace: Trace, bounds: Bounds) {
 
 proof fn joint_lower_bound_holds(trace: Trace, truth: Truth) {
   require trace.is_possible_jointly(truth)
-  claim trace.joint_least() * truth.of(trace.nodes.size) <= whole * truth.of(network.business)
+  claim trace.joint_least() * truth.of(trace.joint_holder()) <= whole * truth.of(network.business)
 
   members_count_once(trace)
-  members_have_theirs(trace, truth, truth.of(trace.nodes.size), trace.nodes.size)
+  members_have_theirs(trace, truth, truth.of(trace.joint_holder()), trace.nodes.size)
 }
 
 proof fn members_have_theirs(trace: Trace, truth: Truth, all: Int, count: Int) {
@@ -118,11 +118,11 @@ proof fn members_have_theirs(trace: Trace, truth: Truth, all: Int, count: Int) {
 proof fn joint_upper_bound_holds(trace: Trace, truth: Truth) {
   require trace.is_possible_jointly(truth)
 
-  spec all = truth.of(trace.nodes.size)
+  spec all = truth.of(trace.joint_holder())
 
   claim (whole - trace.joint_most()) * all <= whole * (all - truth.of(network.business))
 
-  others = everybody_else(truth, trace.nodes.size, trace.nodes.size)
+  others = everybody_else(truth, trace.joint_holder(), trace.nodes.size)
   prove every company, known in trace.network.owners {
     if known is some(split) {
       others.through(split.stakes) == split.total * others.of(company)

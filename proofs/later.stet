@@ -41,15 +41,15 @@ proof fn gains_were_waiting(earlier: Trace, later: Trace, holder: Int, count: In
 
 proof fn verdicts_are_final(earlier: Trace, later: Trace) {
   require later.comes_after(earlier)
-  require every node in 0..=earlier.nodes.size {
+  require every node in 0..=earlier.unseen_holder() {
     not (earlier.asks_about(node) and earlier.hangs_on_lookups(node))
   }
 
-  claim every node in 0..=later.nodes.size {
+  claim every node in 0..=later.unseen_holder() {
     if earlier.asks_about(node) { later.verdict_on(node) == earlier.verdict_on(node) }
   } by {
     // A node that hadn't been met was an unseen holder.
-    prove not earlier.hangs_on_lookups(min(node, earlier.nodes.size))
+    prove not earlier.hangs_on_lookups(min(node, earlier.unseen_holder()))
     verdict_is_final(earlier, later, node)
   }
 }
