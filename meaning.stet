@@ -11,11 +11,7 @@ spec fn Trace.unseen_holder(self) -> Int { @nodes.size }
 spec fn Trace.is_possible(self, truth: Truth, holder: Int) -> Bool {
   (every owned in truth.owned { owned <= truth.of(holder) })
     and (every at, node in @nodes { node.role != :ultimate or at == holder or truth.of(at) == 0 })
-    and every company, known in @network.owners {
-      if known is some(split) {
-        truth.through(split.stakes) == split.total * truth.of(company)
-      }
-    }
+    and network.solves(truth, @network.owners)
 }
 
 // **The bounds are about something.** However much of each member company and gap the holder owns,

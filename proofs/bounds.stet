@@ -17,7 +17,9 @@ proof fn bounds_enclose(trace: Trace, bounds: Bounds, holder: Int) {
     }
   } by {
     lower_bound_holds(trace, truth, holder)
-    upper_bound_holds(trace, truth, holder)
+    others_add_up(trace, holder, trace.nodes.size)
+    spec ruled_out = if trace.is_finished() { trace.unowed_rounding(holder) } else { 0 }
+    upper_bound_holds(trace, truth, holder, node => trace.others_amount(holder, node), ruled_out)
   }
 }
 
@@ -25,9 +27,6 @@ proof fn lower_bound_holds(trace: Trace, truth: Truth, holder: Int) {
   require 0 <= holder, trace.is_possible(truth, holder)
   claim (trace.network.flow.amounts.get(holder) else 0) * truth.of(holder)
     <= whole * truth.of(network.business)
-
-  // So the network's claim applies to the holder.
-  prove network.solves(truth, trace.network.owners)
 
   share_covers_one(truth, trace.network.flow.amounts, holder)
 }
@@ -46,10 +45,30 @@ spec fn everybody_else(truth: Truth, holder: Int, node_count: Int) -> Truth {
   Truth { owned: range_list(0, node_count).map(node => truth.of(holder) - truth.of(node)) }
 }
 
-proof fn upper_bound_holds(trace: Trace, truth: Truth, holder: Int) {
-  require 0 <= holder, trace.is_possible(truth, holder)
-  claim (whole - trace.most(holder)) * truth.of(holder)
-    <= whole * (truth.of(holder) - truth.of(network.business))
+// This serves for one holder, and for the members together. `with_others` is what a node has if
+// it's wholly somebody else's, and `ruled_out` is any rounding that's left out of the bound.
+proof fn upper_bound_holds(
+  trace: Trace,
+  truth: Truth,
+  holder: Int,
+  with_others: fn(Int) -> Int,
+  ruled_out: Int,
+) {
+  spec all = truth.of(holder)
+
+  require network.solves(truth, trace.network.owners), every owned in truth.owned { owned <= all }
+  require every node, amount in trace.network.flow.amounts {
+    with_others(node) == 0 or (with_others(node) == amount and truth.of(node) == 0)
+  }
+
+  require if ruled_out != 0 {
+    ruled_out == trace.network.flow.rounding and every node, is_owed in trace.network.is_owed {
+      not is_owed or trace.network.passes_on(node) or truth.of(node) == 0
+    }
+  }
+
+  claim (range_list(0, trace.nodes.size).sum(with_others) + ruled_out) * all
+    <= whole * (all - truth.of(network.business))
 
   others = everybody_else(truth, holder, trace.nodes.size)
   prove every company, known in trace.network.owners {
@@ -57,19 +76,17 @@ proof fn upper_bound_holds(trace: Trace, truth: Truth, holder: Int) {
       others.through(split.stakes) == split.total * others.of(company)
     }
   } by {
-    if known is some(split) {
-      the_rest_solves(truth, others, truth.of(holder), company, split)
-    }
+    if known is some(split) { the_rest_solves(truth, others, all, company, split) }
   }
 
   // So the network's claim applies to the others too.
   prove network.solves(others, trace.network.owners)
-  others_have_theirs(trace, others, holder, truth.of(holder), trace.nodes.size)
+  share_covers_parts(others, all, trace.network.flow.amounts, with_others, trace.nodes.size)
 
   // Where the rounding is left out, the others own all of the nodes that it was taken from.
-  if trace.is_finished() and trace.unowed_rounding(holder) > 0 {
-    network.owns_nothing_owed(trace.network, truth, truth.of(holder))
-    spec scale = Scale { all: truth.of(holder) }
+  if ruled_out != 0 {
+    network.owns_nothing_owed(trace.network, truth, all)
+    spec scale = Scale { all }
     prove others.has_all_of(trace.network.flow.is_short, scale.all)
     prove trace.network.flow.with_rounding(others, scale.all) <= whole * others.of(network.business)
   }
@@ -93,19 +110,37 @@ proof fn together_own_all(truth: Truth, others: Truth, all: Int, stakes: [Stake]
   }
 }
 
-// Among the first `count` nodes, the others own all that has reached another ultimate holder.
-proof fn others_have_theirs(trace: Trace, others: Truth, holder: Int, all: Int, count: Int) {
-  require 0 <= count <= trace.nodes.size
-  require every at, node in trace.nodes {
-    node.role != :ultimate or at == holder or others.of(at) == all
+// Among the first `count` nodes, somebody's share includes all that's at those they wholly own.
+proof fn share_covers_parts(
+  truth: Truth,
+  all: Int,
+  amounts: [Int],
+  part: fn(Int) -> Int,
+  count: Int,
+) {
+  require 0 <= count <= amounts.size
+  require every node, amount in amounts {
+    amount >= 0 and (part(node) == 0 or (part(node) == amount and truth.of(node) == all))
   }
 
-  claim (
-    range_list(0, count).sum(node => trace.ultimate_amount(node))
-      - if holder < count { trace.ultimate_amount(holder) } else { 0 }
-  ) * all <= range_list(0, count).sum(node => trace.network.flow.amounts[node] * others.of(node))
+  claim range_list(0, count).sum(part) * all
+    <= range_list(0, count).sum(node => amounts[node] * truth.of(node))
 
-  if count > 0 { others_have_theirs(trace, others, holder, all, count - 1) }
+  if count > 0 { share_covers_parts(truth, all, amounts, part, count - 1) }
+}
+
+// What a node has, if it's an ultimate holder other than this one.
+spec fn Trace.others_amount(self, holder: Int, node: Int) -> Int {
+  if node == holder { 0 } else { @ultimate_amount(node) }
+}
+
+proof fn others_add_up(trace: Trace, holder: Int, count: Int) {
+  require 0 <= holder, 0 <= count
+  claim range_list(0, count).sum(node => trace.others_amount(holder, node))
+    == range_list(0, count).sum(node => trace.ultimate_amount(node))
+      - if holder < count { trace.ultimate_amount(holder) } else { 0 }
+
+  if count > 0 { others_add_up(trace, holder, count - 1) }
 }
 
 // Among the first `count` nodes, a holder and the other ultimate holders have no more than all do.

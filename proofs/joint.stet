@@ -94,7 +94,14 @@ proof fn joint_bounds_enclose(trace: Trace, bounds: Bounds) {
     }
   } by {
     joint_lower_bound_holds(trace, truth)
-    joint_upper_bound_holds(trace, truth)
+    spec ruled_out = if trace.is_finished() { trace.jointly_unowed_rounding() } else { 0 }
+    upper_bound_holds(
+      trace,
+      truth,
+      trace.joint_holder(),
+      node => trace.outsider_amount(node),
+      ruled_out,
+    )
   }
 }
 
@@ -103,54 +110,13 @@ proof fn joint_lower_bound_holds(trace: Trace, truth: Truth) {
   claim trace.joint_least() * truth.of(trace.joint_holder()) <= whole * truth.of(network.business)
 
   members_count_once(trace)
-  members_have_theirs(trace, truth, truth.of(trace.joint_holder()), trace.nodes.size)
-}
-
-proof fn members_have_theirs(trace: Trace, truth: Truth, all: Int, count: Int) {
-  require 0 <= count <= trace.nodes.size
-  require every at in 0..count { not trace.is_member_at(at) or truth.of(at) == all }
-  claim range_list(0, count).sum(node => trace.member_amount(node)) * all
-    <= range_list(0, count).sum(node => trace.network.flow.amounts[node] * truth.of(node))
-
-  if count > 0 { members_have_theirs(trace, truth, all, count - 1) }
-}
-
-proof fn joint_upper_bound_holds(trace: Trace, truth: Truth) {
-  require trace.is_possible_jointly(truth)
-
-  spec all = truth.of(trace.joint_holder())
-
-  claim (whole - trace.joint_most()) * all <= whole * (all - truth.of(network.business))
-
-  others = everybody_else(truth, trace.joint_holder(), trace.nodes.size)
-  prove every company, known in trace.network.owners {
-    if known is some(split) {
-      others.through(split.stakes) == split.total * others.of(company)
-    }
-  } by {
-    if known is some(split) { the_rest_solves(truth, others, all, company, split) }
-  }
-
-  // So the network's claim applies to the outsiders.
-  prove network.solves(others, trace.network.owners)
-  outsiders_have_theirs(trace, others, all, trace.nodes.size)
-
-  // Where the rounding is left out, the outsiders own all of the nodes that it was taken from.
-  if trace.is_finished() and trace.jointly_unowed_rounding() > 0 {
-    network.owns_nothing_owed(trace.network, truth, all)
-    spec scale = Scale { all }
-    prove others.has_all_of(trace.network.flow.is_short, scale.all)
-    prove trace.network.flow.with_rounding(others, scale.all) <= whole * others.of(network.business)
-  }
-}
-
-proof fn outsiders_have_theirs(trace: Trace, others: Truth, all: Int, count: Int) {
-  require 0 <= count <= trace.nodes.size
-  require every at in 0..count { trace.outsider_amount(at) == 0 or others.of(at) == all }
-  claim range_list(0, count).sum(node => trace.outsider_amount(node)) * all
-    <= range_list(0, count).sum(node => trace.network.flow.amounts[node] * others.of(node))
-
-  if count > 0 { outsiders_have_theirs(trace, others, all, count - 1) }
+  share_covers_parts(
+    truth,
+    truth.of(trace.joint_holder()),
+    trace.network.flow.amounts,
+    node => trace.member_amount(node),
+    trace.nodes.size,
+  )
 }
 
 // Among the first `count` nodes, neither the members nor the outsiders gain more than all do.
