@@ -5,22 +5,14 @@
 // exits become its route. That adds up every lap at once.
 //
 // Those exits include all of a *hub's,* which is a company on the loop with a wide route, such as a
-// cooperative. If each of its members got a copy, every later lap would go through all the copies.
+// cooperative. If each of its firms got a copy, every later lap would go through all the copies.
 // So the hubs' routes are taken out, and put back after the company's, as if they had closed the
-// loop. The member then keeps its own short route, and only the hubs list the exits.
+// loop. The firm then keeps its own short route, and only the hubs list the exits.
 
 part proofs/routes
 
 import ./flow { Flow, Scale, Split, Truth, keeps_marks }
-
-// A route with no more stakes than this is cheap to copy, so it isn't a hub's.
-const narrow_route = 32
-
-// Each hub that's put back costs a lap.
-const max_hubs = 8
-
-// Loops with over this many times the stakes of their widest routes are a tangle, with no hubs.
-const tangle_ratio = 4
+import ./hubs { Loops, Stop }
 
 pub type Routes {
   // Each node's route. A node with none keeps what reaches it.
@@ -125,7 +117,7 @@ pub fn Routes.add(edit self, company: Size, owners: Split) -> Bool {
   claim if result { @are_after(old self, company, owners) } else { identical(self, old self) }
 
   leads_back = @leading_back(company)
-  hubs = @hubs_on_loops(owners, leads_back)
+  hubs = @walk_loops(owners, leads_back)?.hubs() else Set()
   if not hubs.is_empty() and @with_hubs_last(company, owners, hubs) is some(routes) {
     self = routes
     return true
@@ -140,50 +132,32 @@ spec fn Routes.can_add(self, company: Size, owners: Split) -> Bool {
     and every stake in owners.stakes { stake.owner < @splits.size }
 }
 
-// A node on a loop, and how many stakes its route has.
-data Stop { node: Size, width: Size }
-
-// Returns the hubs that a company's shares would go through on their way back to it, widest last.
-// The choice only affects the time that lookups take, and the rounding.
-fn Routes.hubs_on_loops(self, owners: Split, leads_back: [Bool]) -> Set<Size> {
+// Follows a company's shares from its owners back round to it. Returns none if they never come
+// back, or as soon as its loops are sure to be a tangle.
+fn Routes.walk_loops(self, owners: Split, leads_back: [Bool]) -> Loops? {
   proved require leads_back.size == @splits.size
   proved require every stake in owners.stakes { stake.owner < @splits.size }
-  claim every hub in result { @has(hub) }
+  claim if result is some(loops) {
+    every stop in loops.stops { @has(stop.node) }
+  }
 
-  if not owners.stakes.any(stake => leads_back[stake.owner]) { return Set() }
+  if not owners.stakes.any(stake => leads_back[stake.owner]) { return none }
 
-  var is_reached = List.filled(@splits.size, false), looped = List<Stop>(), stake_count = 0
+  var loops = Loops { own_width: owners.stakes.size, node_count: @splits.size }
+  var is_reached = List.filled(@splits.size, false)
   for stake in owners.stakes { is_reached[stake.owner] = true }
   for node in @order {
-    invariant every each in looped { @has(each.node) }
+    invariant every stop in loops.stops { @has(stop.node) }
 
     if not is_reached[node] or not leads_back[node] { continue }
 
     route = @splits[node] else never
-    looped.push(Stop { node, width: route.stakes.size })
-    stake_count += route.stakes.size
-
-    // No route is wider than the network, so this spares most of the search in a tangle.
-    if stake_count > tangle_ratio * max_hubs * @splits.size { return Set() }
+    loops.add(Stop { node, width: route.stakes.size })
+    if loops.is_tangle_with_any_hubs() { return none }
     for stake in route.stakes { is_reached[stake.owner] = true }
   }
 
-  // A node that's alone on the loops is their hub, even if the company is the wide one.
-  own_width = owners.stakes.size
-  if looped is [only] and @is_wide(max(only.width, own_width)) { return Set.of([only.node]) }
-  if not looped.any(each => @is_wide(each.width)) { return Set() }
-
-  wide =
-    looped.filter(each => each.width > max(own_width, narrow_route)).sorted_by(hub => hub.width)
-  hubs = wide.last_items(max_hubs)
-  if stake_count > tangle_ratio * hubs.sum(hub => Int(hub.width)) { return Set() }
-  Set.of(hubs.map(hub => hub.node))
-}
-
-// Whether it would be costly for each of a route's owners to get a copy. While the copies' stakes
-// are fewer than the nodes, they cost less than taking the route out and putting it back.
-fn Routes.is_wide(self, width: Size) -> Bool {
-  width > narrow_route and i128(width) * i128(width) > i128(@splits.size)
+  loops
 }
 
 // Returns the routes with the company added before the hubs. It returns none if a loop then seems
