@@ -53,14 +53,14 @@ pub spec fn Truth.share_of(self, amounts: [Int]) -> Int {
 // 100% in a truth's units. A claim about every Int would only cover those that fit in 64 bits.
 pub spec data Scale { all: Int }
 
-// They own all of each marked node, and no more than all of any.
-pub spec fn Truth.has_all_of(self, marks: [Bool], all: Int) -> Bool {
-  every node, is_marked in marks { @of(node) <= all and (not is_marked or @of(node) == all) }
+// They own all of each node that's short, and no more than all of any.
+pub spec fn Truth.has_all_of(self, is_short: [Bool], all: Int) -> Bool {
+  every node, short in is_short { @of(node) <= all and (not short or @of(node) == all) }
 }
 
-// Every node that was marked still is.
-pub spec fn keeps_marks(earlier: [Bool], later: [Bool]) -> Bool {
-  earlier.size <= later.size and every node, is_marked in earlier { not is_marked or later[node] }
+// A set of nodes has a Bool for each node. Nodes may have been added since the earlier one.
+pub spec fn is_subset(earlier: [Bool], later: [Bool]) -> Bool {
+  earlier.size <= later.size and every node, is_in in earlier { not is_in or later[node] }
 }
 
 // Leaves out what a company holds of itself. That part would come back to be divided again and
@@ -95,7 +95,7 @@ pub fn Split.without(self, company: Size) -> Split? {
 pub type Flow {
   pub readonly amounts: List<Share>,
   pub readonly rounding: Share,
-  // Marks the nodes that the rounding was taken from.
+  // The nodes that the rounding was taken from.
   pub readonly is_short: List<Bool>,
 }
   claim @is_short.size == @amounts.size
@@ -140,7 +140,7 @@ pub fn Flow.push(edit self, company: Size, split: Split) {
   }
 
   // Whoever owns all of the nodes that are short owns all of the rounding.
-  claim keeps_marks(old @is_short, @is_short)
+  claim is_subset(old @is_short, @is_short)
   claim every truth: Truth, scale: Scale {
     if truth.allows(company, split) and truth.has_all_of(@is_short, scale.all) {
       @with_rounding(truth, scale.all) <= (old self).with_rounding(truth, scale.all)
@@ -173,7 +173,7 @@ pub fn Flow.push(edit self, company: Size, split: Split) {
     }
 
     // Everybody else has been given all that their stakes so far come to.
-    invariant keeps_marks(start.is_short, @is_short) and @has_paid(start, split, at, amount)
+    invariant is_subset(start.is_short, @is_short) and @has_paid(start, split, at, amount)
 
     spec before = self
     part = portion(amount, stake.weight, split.total)

@@ -9,12 +9,12 @@ must not panic
 part report, joint, standing, meaning, proofs/bounds, proofs/joint, proofs/later, proofs/possible
 
 import ./chains { Chains }
-import ./flow { Scale, Split, Stake, Truth, keeps_marks }
+import ./flow { Scale, Split, Stake, Truth, is_subset }
 import ./network { Network }
 import ./registry {
   Answer, Listing, Party, Register, Tally, Roster, both_ways_in, is_filed_both_ways, listing_in,
 }
-import ./routes { are_marked }
+import ./routes { includes_owners }
 import ./shares { Bounds, Share, Threshold, Verdict, whole }
 
 // Who owns more than `threshold` of `business`? Any parent and the related parties are the
@@ -122,7 +122,7 @@ spec fn Trace.comes_after(self, earlier: Trace) -> Bool {
   @question == earlier.question
     and @nodes.size >= earlier.nodes.size
     and @network.flow.rounding >= earlier.network.flow.rounding
-    and keeps_marks(earlier.network.is_owed, @network.is_owed)
+    and is_subset(earlier.network.is_owed, @network.is_owed)
     and (not earlier.is_finished() or identical(self, earlier))
     and every at, node in earlier.nodes {
       node.role == :unresolved(:not_looked_up)
@@ -439,10 +439,10 @@ fn Trace.pool_small_holders(edit self, company: Size, split: Split) -> Split {
       truth.through(members) + truth.through(stakes) == truth.through(split.stakes[..at])
     }
 
-    invariant every marks: List<Bool> {
-      if are_marked(marks, split) {
-        (every each in members { marks.get(each.owner) == true })
-          and every each in stakes { marks.get(each.owner) == true }
+    invariant every in_set: List<Bool> {
+      if includes_owners(in_set, split) {
+        (every each in members { in_set.get(each.owner) == true })
+          and every each in stakes { in_set.get(each.owner) == true }
       }
     }
 

@@ -5,8 +5,10 @@
 
 part proofs/owed
 
-import ./flow { Flow, Scale, Split, Stake, Truth, keeps_marks }
-import ./routes { Routes, are_marked, fits, is_closed, push_along, sends, stays_within }
+import ./flow { Flow, Scale, Split, Stake, Truth, is_subset }
+import ./routes {
+  Routes, includes_owners, fits, includes_all_above, push_along, sends, stays_within,
+}
 import ./shares { whole }
 
 // The node where the whole starts.
@@ -17,7 +19,7 @@ pub type Network {
   pub readonly owners: List<Split?>,
   pub readonly routes: Routes,
   pub readonly flow: Flow,
-  // Marks the nodes that rounding has left short, and all who are known to own any part of them.
+  // The nodes that rounding has left short, and all who are known to own any part of them.
   pub readonly is_owed: List<Bool>,
 }
   claim business < @owners.size
@@ -47,12 +49,13 @@ pub type Network {
     }
   }
 
-  claim keeps_marks(@flow.is_short, @is_owed) and is_closed(@is_owed, @owners)
+  claim is_subset(@flow.is_short, @is_owed) and includes_all_above(@is_owed, @owners)
   // Every route leads only where the known owners do.
-  claim every marks: List<Bool> {
-    if is_closed(marks, @owners) { routes_stay_inside(marks, @owners, @routes) }
+  claim every in_set: List<Bool> {
+    if includes_all_above(in_set, @owners) { routes_stay_inside(in_set, @owners, @routes) }
   }
 
+// The truth solves the ownership equation of every node whose owners are known.
 pub spec fn solves(truth: Truth, splits: [Split?]) -> Bool {
   every node, known in splits {
     if known is some(split) { truth.through(split.stakes) == split.total * truth.of(node) }
@@ -71,8 +74,8 @@ pub spec fn Network.passes_on(self, node: Int) -> Bool {
 pub spec fn Network.stands_for(self, pooled: Split, owners: Split) -> Bool {
   pooled.total == owners.total
     and (every stake in pooled.stakes { stake.owner < @owners.size })
-    and (every marks: List<Bool> {
-      if are_marked(marks, owners) { ends_inside(marks, @owners, @routes, pooled) }
+    and (every in_set: List<Bool> {
+      if includes_owners(in_set, owners) { ends_inside(in_set, @owners, @routes, pooled) }
     })
     and every truth: Truth {
       if solves(truth, @owners) { truth.through(pooled.stakes) == truth.through(owners.stakes) }
@@ -138,59 +141,60 @@ pub fn Network.connect(edit self, company: Size, owners: Split, pooled: Split) -
   }
 
   // A node that keeps what reaches it never loses any, and nor does rounding.
-  claim @flow.rounding >= old @flow.rounding and keeps_marks(old @is_owed, @is_owed)
+  claim @flow.rounding >= old @flow.rounding and is_subset(old @is_owed, @is_owed)
   claim every node, amount in @flow.amounts {
     @passes_on(node) or amount >= (old @flow.amounts)[node]
   }
 
   @owners[company] = owners
   if @is_owed[company] {
-    mark_upward(@owners, owners.stakes.map(stake => stake.owner), edit @is_owed)
+    spread_owed(@owners, owners.stakes.map(stake => stake.owner), edit @is_owed)
   }
 
   spec before = @routes
   if not @routes.add(company, pooled) { return :closed_loop }
-  prove every marks: List<Bool> {
-    if is_closed(marks, @owners) { routes_stay_inside(marks, @owners, @routes) }
+  prove every in_set: List<Bool> {
+    if includes_all_above(in_set, @owners) { routes_stay_inside(in_set, @owners, @routes) }
   } by {
-    new_route_stays_inside(marks, old @owners, before, @routes, company, owners, pooled)
+    new_route_stays_inside(in_set, old @owners, before, @routes, company, owners, pooled)
   }
 
   push_along(@routes.splits, @routes.order, edit @flow)
   for node, is_short in @flow.is_short {
-    invariant keeps_marks(old @is_owed, @is_owed) and is_closed(@is_owed, @owners)
+    invariant is_subset(old @is_owed, @is_owed) and includes_all_above(@is_owed, @owners)
     invariant every earlier in 0..node { not @flow.is_short[earlier] or @is_owed[earlier] }
 
-    if is_short and not @is_owed[node] { mark_upward(@owners, [node], edit @is_owed) }
+    if is_short and not @is_owed[node] { spread_owed(@owners, [node], edit @is_owed) }
   }
 
   :passed_on
 }
 
-// Marks these nodes and all that's above them. It needn't go past a node that's already marked.
-fn mark_upward(owners: [Split?], take pending: List<Size>, edit marks: [Bool]) {
-  proved require marks.size == owners.size and stays_within(owners)
-  proved require every node in pending { node < marks.size }
-  proved require is_closed_but_for(marks, owners, pending)
-  claim keeps_marks(old marks, marks) and is_closed(marks, owners)
-  claim every node in old pending { marks[node] }
+// Makes these nodes owed, and all that's above them. It needn't go past one that's owed already.
+fn spread_owed(owners: [Split?], take pending: List<Size>, edit is_owed: [Bool]) {
+  proved require is_owed.size == owners.size and stays_within(owners)
+  proved require every node in pending { node < is_owed.size }
+  proved require is_spread_but_for(is_owed, owners, pending)
+  claim is_subset(old is_owed, is_owed) and includes_all_above(is_owed, owners)
+  claim every node in old pending { is_owed[node] }
 
   while pending.pop() is some(node) {
-    invariant keeps_marks(old marks, marks) and is_closed_but_for(marks, owners, pending)
-    invariant every each in old pending { marks[each] or pending.has(each) }
-    decreases (marks.count(is_marked => not is_marked), pending.size)
+    invariant is_subset(old is_owed, is_owed) and is_spread_but_for(is_owed, owners, pending)
+    invariant every each in old pending { is_owed[each] or pending.has(each) }
+    decreases (is_owed.count(owed => not owed), pending.size)
 
-    if marks[node] { continue }
+    if is_owed[node] { continue }
 
-    marks[node] = true
+    is_owed[node] = true
     if owners[node] is some(split) { pending.append(split.stakes.map(stake => stake.owner)) }
   }
 }
 
-spec fn is_closed_but_for(marks: [Bool], owners: [Split?], pending: [Size]) -> Bool {
+// Each known owner of an owed node is owed too, or is about to be.
+spec fn is_spread_but_for(is_owed: [Bool], owners: [Split?], pending: [Size]) -> Bool {
   every node, known in owners {
-    if marks.get(node) == true and known is some(split) {
-      every stake in split.stakes { marks.get(stake.owner) == true or pending.has(stake.owner) }
+    if is_owed.get(node) == true and known is some(split) {
+      every stake in split.stakes { is_owed.get(stake.owner) == true or pending.has(stake.owner) }
     }
   }
 }

@@ -11,7 +11,7 @@
 
 part proofs/routes
 
-import ./flow { Flow, Scale, Split, Truth, keeps_marks }
+import ./flow { Flow, Scale, Split, Truth, is_subset }
 import ./hubs { Loops, Stop }
 
 pub type Routes {
@@ -31,15 +31,15 @@ pub spec fn Routes.has(self, node: Int) -> Bool {
   0 <= node < @splits.size and @splits[node] is not none
 }
 
-// The marks include every known owner of each marked node.
-pub spec fn is_closed(marks: [Bool], owners: [Split?]) -> Bool {
+// A set of nodes includes every known owner of each node in it.
+pub spec fn includes_all_above(in_set: [Bool], owners: [Split?]) -> Bool {
   every node, known in owners {
-    if marks.get(node) == true and known is some(split) { are_marked(marks, split) }
+    if in_set.get(node) == true and known is some(split) { includes_owners(in_set, split) }
   }
 }
 
-pub spec fn are_marked(marks: [Bool], split: Split) -> Bool {
-  every stake in split.stakes { marks.get(stake.owner) == true }
+pub spec fn includes_owners(in_set: [Bool], split: Split) -> Bool {
+  every stake in split.stakes { in_set.get(stake.owner) == true }
 }
 
 pub spec fn fits(truth: Truth, splits: [Split?]) -> Bool {
@@ -81,10 +81,10 @@ spec fn Routes.keeps_to(self, earlier: Routes, company: Int, owners: Split) -> B
   (every truth: Truth {
     if fits(truth, earlier.splits) and truth.allows(company, owners) { fits(truth, @splits) }
   })
-    and every marks: List<Bool> {
-      if is_closed(marks, earlier.splits)
-          and (marks.get(company) != true or are_marked(marks, owners)) {
-        is_closed(marks, @splits)
+    and every in_set: List<Bool> {
+      if includes_all_above(in_set, earlier.splits)
+          and (in_set.get(company) != true or includes_owners(in_set, owners)) {
+        includes_all_above(in_set, @splits)
       }
     }
 }
@@ -118,12 +118,12 @@ pub fn Routes.add(edit self, company: Size, owners: Split) -> Bool {
 
   leads_back = @leading_back(company)
   hubs = @walk_loops(owners, leads_back)?.hubs() else Set()
-  if not hubs.is_empty() and @with_hubs_last(company, owners, hubs) is some(routes) {
+  if not hubs.is_empty() and @with_loops_summed_at(hubs, company, owners) is some(routes) {
     self = routes
     return true
   }
 
-  @add_last(company, owners, leads_back)
+  @add_summing_loops(company, owners, leads_back)
 }
 
 spec fn Routes.can_add(self, company: Size, owners: Split) -> Bool {
@@ -162,12 +162,12 @@ fn Routes.walk_loops(self, owners: Split, leads_back: [Bool]) -> Loops? {
 
 // Returns the routes with the company added before the hubs. It returns none if a loop then seems
 // closed, since a closed loop has to be reported at the company, and not at a hub.
-fn Routes.with_hubs_last(self, company: Size, owners: Split, hubs: Set<Size>) -> Routes? {
+fn Routes.with_loops_summed_at(self, hubs: Set<Size>, company: Size, owners: Split) -> Routes? {
   proved require @can_add(company, owners) and every hub in hubs { @has(hub) }
   claim if result is some(routes) { routes.are_after(self, company, owners) }
 
   var routes = @without(hubs)
-  if not routes.add_last(company, owners, routes.leading_back(company)) { return none }
+  if not routes.add_summing_loops(company, owners, routes.leading_back(company)) { return none }
   for hub in hubs {
     invariant routes.splits.size == @splits.size and routes.keeps_to(self, company, owners)
     invariant every node in 0..@splits.size {
@@ -175,7 +175,7 @@ fn Routes.with_hubs_last(self, company: Size, owners: Split, hubs: Set<Size>) ->
     }
 
     route = @splits[hub] else never
-    if not routes.add_last(hub, route, routes.leading_back(hub)) { return none }
+    if not routes.add_summing_loops(hub, route, routes.leading_back(hub)) { return none }
   }
 
   routes
@@ -191,8 +191,9 @@ fn Routes.without(self, nodes: Set<Size>) -> Routes {
   Routes { splits, order: @order.filter(node => not nodes.has(node)) }
 }
 
-// Adds the company and changes no other route, so its own lists the exits of any loops.
-fn Routes.add_last(edit self, company: Size, owners: Split, leads_back: [Bool]) -> Bool {
+// Adds the company and changes no other route, so its own lists the exits of any loops. In the
+// order, it goes after the nodes that lead back to it, and before the rest.
+fn Routes.add_summing_loops(edit self, company: Size, owners: Split, leads_back: [Bool]) -> Bool {
   proved require @can_add(company, owners) and @all_lead_back(company, leads_back)
   claim if result { @are_after(old self, company, owners) } else { identical(self, old self) }
 
@@ -216,8 +217,8 @@ fn Routes.route_around_loops(
 ) -> Split? {
   proved require company < @splits.size == leads_back.size
   proved require every stake in owners.stakes { stake.owner < @splits.size }
-  proved require every node, is_marked in leads_back {
-    not is_marked or node == company or below.has(node)
+  proved require every node, does_lead in leads_back {
+    not does_lead or node == company or below.has(node)
   }
 
   proved require goes_one_way(@splits, below) and every node in below { @has(node) }
@@ -233,8 +234,10 @@ fn Routes.route_around_loops(
   }
 
   claim if result is some(route) {
-    not route.stakes.is_empty() and every marks: List<Bool> {
-      if is_closed(marks, @splits) and are_marked(marks, owners) { are_marked(marks, route) }
+    not route.stakes.is_empty() and every in_set: List<Bool> {
+      if includes_all_above(in_set, @splits) and includes_owners(in_set, owners) {
+        includes_owners(in_set, route)
+      }
     }
   }
 
@@ -247,7 +250,7 @@ fn Routes.route_around_loops(
   lap.as_split().without(company)
 }
 
-// Marks a company, and each node whose routes lead to it.
+// Says of each node whether it's the company, or has routes that lead to it.
 fn Routes.leading_back(self, company: Size) -> List<Bool> {
   proved require company < @splits.size and @splits[company] is none
   claim @all_lead_back(company, result)
@@ -255,9 +258,9 @@ fn Routes.leading_back(self, company: Size) -> List<Bool> {
   var leads_back = List.filled(@splits.size, false)
   leads_back[company] = true
   for at, node in reverse @order {
-    // The later nodes' marks are final, since none of them sends to an earlier one.
+    // The answers for the later nodes are final, since none of them sends to an earlier one.
     invariant every later in at..@order.size {
-      is_marked_if_due(@splits, leads_back, @order[later])
+      leads_back_if_due(@splits, leads_back, @order[later])
     }
 
     leads_back[node] =
@@ -267,17 +270,17 @@ fn Routes.leading_back(self, company: Size) -> List<Bool> {
   leads_back
 }
 
-spec fn Routes.all_lead_back(self, company: Size, marks: [Bool]) -> Bool {
-  company < marks.size == @splits.size
-    and marks[company]
-    and (every node, is_marked in marks { not is_marked or node == company or @has(node) })
-    and every node in @order { is_marked_if_due(@splits, marks, node) }
+spec fn Routes.all_lead_back(self, company: Size, leads_back: [Bool]) -> Bool {
+  company < leads_back.size == @splits.size
+    and leads_back[company]
+    and (every node, does_lead in leads_back { not does_lead or node == company or @has(node) })
+    and every node in @order { leads_back_if_due(@splits, leads_back, node) }
 }
 
-// A node that sends to a marked one is marked too.
-spec fn is_marked_if_due(routes: [Split?], marks: [Bool], node: Int) -> Bool {
-  every to, is_marked in marks {
-    if is_marked and sends(routes, node, to) { marks.get(node) == true }
+// A node that sends to one that leads back leads back too.
+spec fn leads_back_if_due(routes: [Split?], leads_back: [Bool], node: Int) -> Bool {
+  every to, does_lead in leads_back {
+    if does_lead and sends(routes, node, to) { leads_back.get(node) == true }
   }
 }
 
@@ -301,15 +304,17 @@ pub fn push_along(routes: [Split?], nodes: [Size], edit flow: Flow) {
     }
   }
 
-  claim keeps_marks(old flow.is_short, flow.is_short)
+  claim is_subset(old flow.is_short, flow.is_short)
   claim every truth: Truth, scale: Scale {
     if fits(truth, routes) and truth.has_all_of(flow.is_short, scale.all) {
       flow.with_rounding(truth, scale.all) <= (old flow).with_rounding(truth, scale.all)
     }
   }
 
-  claim every marks: List<Bool> {
-    if is_closed(marks, routes) and is_within(marks, old flow) { is_within(marks, flow) }
+  claim every in_set: List<Bool> {
+    if includes_all_above(in_set, routes) and includes_flow(in_set, old flow) {
+      includes_flow(in_set, flow)
+    }
   }
 
   for at, node in nodes {
@@ -320,6 +325,6 @@ pub fn push_along(routes: [Split?], nodes: [Size], edit flow: Flow) {
   }
 }
 
-spec fn is_within(marks: [Bool], flow: Flow) -> Bool {
-  every node, amount in flow.amounts { amount == 0 or marks.get(node) == true }
+spec fn includes_flow(in_set: [Bool], flow: Flow) -> Bool {
+  every node, amount in flow.amounts { amount == 0 or in_set.get(node) == true }
 }

@@ -111,7 +111,7 @@ proof fn one_more_is_paid(
   spec stake = split.stakes[at]
   spec part = before.rounding - after.rounding
 
-  require part >= 0, stake.owner < before.amounts.size, keeps_marks(before.is_short, after.is_short)
+  require part >= 0, stake.owner < before.amounts.size, is_subset(before.is_short, after.is_short)
   require after.amounts
     == before.amounts.with_item_at(stake.owner, before.amounts[stake.owner] + part)
   require after.is_short[stake.owner] or part * split.total == amount * stake.weight

@@ -48,7 +48,14 @@ spec fn holds_at(truth: Truth, owners: [Split?], company: Int) -> Bool {
   }
 }
 
-spec fn solves(truth: Truth, owners: [Split?], filling: Truth, holder: Int, count: Int) -> Bool {
+// The equations of the first `count` nodes hold, and the other nodes are as in the filling.
+spec fn is_solved_up_to(
+  truth: Truth,
+  owners: [Split?],
+  filling: Truth,
+  holder: Int,
+  count: Int,
+) -> Bool {
   truth.owned.size == filling.owned.size
     and is_fraction_of(truth, holder)
     and (every company in 0..count { holds_at(truth, owners, company) })
@@ -60,7 +67,7 @@ spec fn solves(truth: Truth, owners: [Split?], filling: Truth, holder: Int, coun
 proof fn is_solved(owners: [Split?], filling: Truth, holder: Int, count: Int) {
   require 0 <= count <= owners.size < filling.owned.size, is_fraction_of(filling, holder)
   require 0 <= holder, (owners.get(holder) else none) is none
-  claim solves(solved(owners, filling, holder, count), owners, filling, holder, count)
+  claim is_solved_up_to(solved(owners, filling, holder, count), owners, filling, holder, count)
 
   if count > 0 {
     spec company = count - 1
@@ -89,9 +96,15 @@ proof fn one_more_is_solved(
 ) {
   require 0 <= company < owners.size < filling.owned.size, owners[company] == split
   require is_fraction_of(filling, holder), holder != company
-  require solves(low, owners, with_owned(filling, company, 0), holder, company)
-  require solves(high, owners, with_owned(filling, company, filling.of(holder)), holder, company)
-  claim solves(balanced(low, high, company, split), owners, filling, holder, company + 1)
+  require is_solved_up_to(low, owners, with_owned(filling, company, 0), holder, company)
+  require is_solved_up_to(
+    high,
+    owners,
+    with_owned(filling, company, filling.of(holder)),
+    holder,
+    company,
+  )
+  claim is_solved_up_to(balanced(low, high, company, split), owners, filling, holder, company + 1)
 
   prove low.of(company) == 0 and high.of(company) == high.of(holder)
 

@@ -2,13 +2,13 @@
 
 part of routes
 
-proof fn both_parts_go_one_way(routes: [Split?], nodes: [Size], marks: [Bool]) {
-  require goes_one_way(routes, nodes), every node in nodes { node < marks.size }
-  claim goes_one_way(routes, nodes.filter(node => marks[node]))
-  claim goes_one_way(routes, nodes.filter(node => not marks[node]))
+proof fn both_parts_go_one_way(routes: [Split?], nodes: [Size], leads_back: [Bool]) {
+  require goes_one_way(routes, nodes), every node in nodes { node < leads_back.size }
+  claim goes_one_way(routes, nodes.filter(node => leads_back[node]))
+  claim goes_one_way(routes, nodes.filter(node => not leads_back[node]))
 
   if not nodes.is_empty() {
-    both_parts_go_one_way(routes, nodes[..nodes.size - 1], marks)
+    both_parts_go_one_way(routes, nodes[..nodes.size - 1], leads_back)
   }
 }
 
@@ -23,7 +23,7 @@ proof fn new_order_goes_one_way(
   require company < routes.size == leads_back.size and leads_back[company]
   require goes_one_way(routes, order)
   require every node in order {
-    node < routes.size and node != company and is_marked_if_due(routes, leads_back, node)
+    node < routes.size and node != company and leads_back_if_due(routes, leads_back, node)
   }
 
   require every stake in route.stakes { stake.owner < routes.size and not leads_back[stake.owner] }
