@@ -3,7 +3,8 @@
 
 import big { Integer }
 import random
-import ./holdings { Question, Trace }
+import ./holdings { Trace }
+import ./questions { Question }
 import ./registry { Answer, Holding, Party, Register }
 import ./shares { Threshold }
 

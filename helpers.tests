@@ -1,5 +1,6 @@
 import ./flow { Split, Stake, Weight }
-import ./holdings { Question, Trace }
+import ./holdings { Trace }
+import ./questions { Question }
 import ./registry { Answer, Holding, Party, Register }
 import ./shares { Bounds, Share, Threshold, whole }
 
