@@ -13,9 +13,8 @@ import ./chains { Chains }
 import ./flow { Scale, Split, Stake, Truth, is_subset }
 import ./network { Network }
 import ./questions { BadMember, Question }
-import ./registry {
-  Answer, Listing, Party, Register, Tally, Roster, both_ways_in, is_filed_both_ways, listing_in,
-}
+import ./registry { Answer, Party, Register, Tally }
+import ./roster { Listing, Roster, both_ways_in, is_filed_both_ways, listing_in }
 import ./routes { includes_owners }
 import ./shares { Bounds, Share, Verdict, whole }
 
