@@ -105,20 +105,20 @@ pub fn Network.add_node(edit self) -> Size {
   @owners.size - 1
 }
 
-// Adds a node that passes what reaches it to these members, and returns it.
-pub fn Network.add_pool(edit self, members: Split) -> Size {
-  proved require members.is_complete()
-    and every stake in members.stakes { stake.owner < @owners.size }
-  claim result == old @owners.size and @owners == old @owners + [members]
-  claim @routes.splits == old @routes.splits + [members]
+// Adds a node that passes what reaches it to these people, and returns it.
+pub fn Network.add_pool(edit self, people: Split) -> Size {
+  proved require people.is_complete()
+    and every stake in people.stakes { stake.owner < @owners.size }
+  claim result == old @owners.size and @owners == old @owners + [people]
+  claim @routes.splits == old @routes.splits + [people]
   claim @flow.amounts == old @flow.amounts + [0] and @flow.rounding == old @flow.rounding
   claim @is_owed == old @is_owed + [false]
   claim every node: Int {
     @passes_on(node) == (node == result or (old self).passes_on(node))
   }
 
-  @owners.push(members)
-  @routes.add_routed_node(members)
+  @owners.push(people)
+  @routes.add_routed_node(people)
   @flow.add_node()
   @is_owed.push(false)
   @owners.size - 1

@@ -1,5 +1,8 @@
 // What a registry says about one company, and whether it adds up.
 
+// A register is adjusted if it lists at most one share too many for every so many issued.
+const issued_per_excess_share = 1000
+
 // A shareholder, by the registry's id. Ids are compared exactly, and a person and a company may
 // have the same one. A person is anybody who can't be owned, so a state counts as one.
 pub type Party = person(Text) | company(Text)
@@ -33,7 +36,8 @@ pub type Answer =
 pub spec fn Register.listed(self) -> Int { @holdings.sum(holding => holding.shares) }
 
 // The lines come to more than was issued, but by so little that it's put down to rounding. A
-// shortfall never is, however small, since those shares may be a missing holder's.
+// shortfall never is, however small, since those shares may be a missing holder's. The
+// thousandth is written out, so that the claims check the code's constant.
 pub spec fn Register.is_adjusted(self) -> Bool {
   @holdings.all(holding => holding.shares >= 0)
     and 0 < @issued < @listed() <= Int.max_value()
@@ -51,7 +55,11 @@ pub fn Register.adjusted_total(self) -> Int? {
     listed = try listed.checked_add(holding.shares)
   }
 
-  if 0 < @issued < listed and listed - @issued <= @issued / 1000 { listed } else { none }
+  if 0 < @issued < listed and listed - @issued <= @issued / issued_per_excess_share {
+    listed
+  } else {
+    none
+  }
 }
 
 // A register that adds up to `total`. Each holder has one entry, and holds at least one share.

@@ -2,6 +2,9 @@
 
 part of holdings
 
+// A person is a small holder with at most one in this many of a company's shares, which is 1%.
+const small_holder_ratio = 100
+
 // Returns how a company is divided, and adds nodes for new holders and for any unlisted shares.
 fn Trace.split_for(edit self, company: Size, tally: Tally) -> Split {
   proved require company < @nodes.size and @nodes[company].party is :company(_)
@@ -43,8 +46,8 @@ spec fn Trace.is_as_filed(self, split: Split, tally: Tally) -> Bool {
     }
 }
 
-// Returns the split with a new pool in place of the people who hold 1% or less. The others stay out
-// of it, since a share that goes through a pool is rounded twice.
+// Returns the split with a new pool in place of the small holders. The others stay out of it,
+// since a share that goes through a pool is rounded twice.
 fn Trace.pool_small_holders(edit self, company: Size, split: Split) -> Split {
   proved require company < @nodes.size and @nodes[company].party is :company(_)
   proved require @node_of.get(@nodes[company].party) == company
@@ -53,35 +56,36 @@ fn Trace.pool_small_holders(edit self, company: Size, split: Split) -> Split {
   claim (old @network.owners).is_prefix_of(@network.owners)
   claim every node in @nodes[old @nodes.size..] { node.role == :pool and node.is_new() }
 
-  var members = List<Stake>(), stakes = List<Stake>()
+  var small = List<Stake>(), stakes = List<Stake>()
   for at, stake in split.stakes {
-    invariant members.sum(each => each.weight) + stakes.sum(each => each.weight)
+    invariant small.sum(each => each.weight) + stakes.sum(each => each.weight)
       == split.stakes[..at].sum(each => each.weight)
     invariant every truth: Truth {
-      truth.through(members) + truth.through(stakes) == truth.through(split.stakes[..at])
+      truth.through(small) + truth.through(stakes) == truth.through(split.stakes[..at])
     }
 
     invariant every in_set: List<Bool> {
       if includes_owners(in_set, split) {
-        (every each in members { in_set.get(each.owner) == true })
+        (every each in small { in_set.get(each.owner) == true })
           and every each in stakes { in_set.get(each.owner) == true }
       }
     }
 
-    if @nodes[stake.owner].party is :person(_) and stake.weight <= split.total / 100 {
-      members.push(stake)
+    if @nodes[stake.owner].party is :person(_)
+        and stake.weight <= split.total / small_holder_ratio {
+      small.push(stake)
     } else {
       stakes.push(stake)
     }
   }
 
-  if members.size < 2 { return split }
+  if small.size < 2 { return split }
 
-  weight = members.sum(stake => stake.weight)
+  weight = small.sum(stake => stake.weight)
   @nodes.push(Node { party: @nodes[company].party, role: :pool })
 
   // allow(slow-guard): it only looks at each stake once, as the loop above does.
-  stakes.push(Stake { owner: @network.add_pool(Split { stakes: members, total: weight }), weight })
+  stakes.push(Stake { owner: @network.add_pool(Split { stakes: small, total: weight }), weight })
 
   // allow(slow-guard): so does this.
   Split { stakes, total: split.total }
