@@ -130,7 +130,7 @@ pub fn Group.members(self) -> List<Int> {
   members
 }
 
-pub fn party(number: Int) -> Party {
+pub fn party_numbered(number: Int) -> Party {
   if number < company_count { :company("{number}") } else { :person("{number}") }
 }
 
@@ -143,9 +143,10 @@ fn most_excess(total: Int) -> Int { total / 1001 }
 
 pub fn Company.answer(self) -> Answer {
   listed = @lines.filter(line => line.is_listed)
-  var holdings = listed.map(line => Holding { holder: party(line.holder), shares: line.shares })
+  var holdings =
+    listed.map(line => Holding { holder: party_numbered(line.holder), shares: line.shares })
   if @former_holder is some(holder) {
-    holdings.insert(holdings.size / 2, Holding { holder: party(holder), shares: 0 })
+    holdings.insert(holdings.size / 2, Holding { holder: party_numbered(holder), shares: 0 })
   }
 
   match @filing {
@@ -157,7 +158,7 @@ pub fn Company.answer(self) -> Answer {
       :register(Register { issued: total - most_excess(total) - 1, holdings })
     }
     :negative_line => {
-      holdings.push(Holding { holder: party(party_count - 1), shares: -1 })
+      holdings.push(Holding { holder: party_numbered(party_count - 1), shares: -1 })
       :register(Register { issued: @issued(), holdings })
     }
     :none_issued => :register(Register { issued: 0, holdings: [] })
@@ -187,7 +188,7 @@ pub fn Group.steps(self, order: Order) -> List<Step> {
   question = Question {
     business: "0",
     parent: @parent.map(n => "{n}"),
-    related: @related.map(n => party(n)),
+    related: @related.map(n => party_numbered(n)),
     threshold: @threshold,
   }
 

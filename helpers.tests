@@ -30,11 +30,16 @@ pub fn shop_trace(parent: Text? = none, related: [Party] = []) -> Trace {
 
 // A name in lower case is a person's, and any other is a company's.
 pub fn owned_by(holders: [(Str, Int)], issued: Int = 100) -> Answer {
-  :register(register_of(issued, holders.map(((name, shares)) => (party(name), shares))))
+  :register(register_of(issued, holders.map(((name, shares)) => (party_named(name), shares))))
 }
 
-pub fn party(name: Str) -> Party {
+fn party_named(name: Str) -> Party {
   if name == name.lower_ascii() { :person(name) } else { :company(name) }
 }
 
-pub fn parties(names: [Str]) -> List<Party> { names.map(name => party(name)) }
+pub fn parties(names: [Str]) -> List<Party> { names.map(name => party_named(name)) }
+
+// Each lookup takes time in proportion to the routes, which are also most of a trace's memory.
+pub fn route_size(trace: Trace) -> Int {
+  trace.network.routes.splits.sum(route => route?.stakes.size else 0)
+}

@@ -1,5 +1,6 @@
 import random
-import ./helpers { owned_by, parties, percent, register_of, shop_trace }
+import ./filings { Filing, Name, stages }
+import ./helpers { owned_by, parties, percent, register_of, route_size, shop_trace }
 import ./registry { Party, Register }
 import ./shares { whole }
 
@@ -104,31 +105,9 @@ test "no member can be named twice, but a person and a company may share an id" 
   _ = shop_trace(parent: "Apex", related: [:person("Apex"), :person("A"), :company("A")])
 }
 
-// With so few names, generated registers often form loops.
-type Name = shop | a | b | top
-data Filing { company: Name, holdings: List<(Name, Bool, Int)>, unlisted: Int }
-
-fn Name.id(self) -> Str {
-  if self == :shop { "Shop" } else { @name }
-}
-
-fn Filing.register(self) -> Register {
-  holdings = @holdings.map(((name, is_person, shares)) => {
-    (if is_person { Party.person(name.id()) } else { Party.company(name.id()) }, shares)
-  })
-
-  // If this wraps, it's one more register that can't be true.
-  var issued = @unlisted
-  for (_, shares) in holdings { issued = issued +% shares }
-  register_of(issued, holdings)
-}
-
 test "any numbers, recorded in any order, leave the whole accounted for" (filings: List<Filing>) {
-  var trace = shop_trace(parent: "top")
-  for filing in filings {
-    trace.record(filing.company.id(), :register(filing.register())) catch _ { continue }
-
-    report = trace.report()
+  for stage in stages(shop_trace(parent: "top"), filings) {
+    report = stage.trace.report()
     found =
       report.holders.sum(finding => finding.bounds.lower) + (report.parent?.bounds.lower else 0)
     expect found + report.gaps.sum(gap => gap.share) + report.rounding == whole
@@ -138,17 +117,10 @@ test "any numbers, recorded in any order, leave the whole accounted for" (filing
 test "the parent's listing goes by every line of every answer that's taken" (
   filings: List<Filing>,
 ) {
-  var trace = shop_trace(parent: "top"), as_company = false, as_person = false
-  for filing in filings {
-    {
-      trace.record(filing.company.id(), :register(filing.register()))
-      for (name, is_person, _) in filing.holdings {
-        if name != :top { continue }
-        if is_person { as_person = true } else { as_company = true }
-      }
-    } catch _ {}
-
-    listing = trace.report(0).parent_listing
+  for stage in stages(shop_trace(parent: "top"), filings) {
+    as_company = stage.named().has(:company("top"))
+    as_person = stage.named().has(:person("top"))
+    listing = stage.trace.report(0).parent_listing
     expect (listing == :listed) == as_company
     expect (listing == :not_listed) == (not as_company and not as_person)
   }
@@ -156,14 +128,9 @@ test "the parent's listing goes by every line of every answer that's taken" (
 
 test "so does each member's, whatever its kind" (filings: List<Filing>) {
   related: List<Party> = [:person("top"), :company("b"), :person("a"), :person("Shop")]
-  var trace = shop_trace(parent: "top", related), named = List<Party>()
-  for filing in filings {
-    {
-      trace.record(filing.company.id(), :register(filing.register()))
-      named.append(filing.register().holdings.map(line => line.holder))
-    } catch _ {}
-
-    joint = trace.report(0).joint else panic("the question names related parties")
+  for stage in stages(shop_trace(parent: "top", related), filings) {
+    named = stage.named()
+    joint = stage.trace.report(0).joint else panic("the question names related parties")
     for member in joint.members {
       expect (member.listing == :listed) == named.has(member.party)
       expect (member.listing == :not_listed) == named.all(each => each.id() != member.party.id())
@@ -198,28 +165,28 @@ test "an id is listed as filed both ways from the line that makes it so, whateve
   has_related: Bool,
 ) {
   related: List<Party> = if has_related { [:person("a"), :company("b")] } else { [] }
-  var trace = shop_trace(parent: if has_parent { "top" } else { none }, related)
-  var named: List<Party> = [:company("Shop")], expected = List<Text>()
-  for filing in filings {
-    {
-      trace.record(filing.company.id(), :register(filing.register()))
-      for line in filing.register().holdings {
-        named.push(line.holder)
-        id = line.holder.id()
-        if named.has(:person(id)) and named.has(:company(id)) { expected.push_unique(id) }
-      }
-    } catch _ {}
+  start = shop_trace(parent: if has_parent { "top" } else { none }, related)
+  for stage in stages(start, filings) {
+    var named: List<Party> = [:company("Shop")], expected = List<Text>()
+    for holder in stage.named() {
+      named.push(holder)
+      id = holder.id()
+      if named.has(:person(id)) and named.has(:company(id)) { expected.push_unique(id) }
+    }
 
-    expect trace.report(0).filed_both_ways == expected
+    expect stage.trace.report(0).filed_both_ways == expected
   }
 }
 
 test "that changes no bound, verdict, chain or lookup" (filings: List<Filing>, has_parent: Bool) {
-  var trace = shop_trace(parent: if has_parent { "top" } else { none }), renamed = copy trace
-  for filing in filings {
-    trace.record(filing.company.id(), :register(filing.register())) catch _ { continue }
+  start = shop_trace(parent: if has_parent { "top" } else { none })
+  for stage in stages(start, filings) {
+    var renamed = copy start
+    for filing in stage.taken {
+      renamed.record(filing.company.id(), :register(filing.with_people_renamed()))
+    }
 
-    renamed.record(filing.company.id(), :register(filing.with_people_renamed()))
+    trace = stage.trace
     report = renamed.report()
     expect report == Report {
       ..trace.report().with_people_renamed(),
@@ -256,15 +223,11 @@ fn true_reasons(company: Name, taken: [Filing], question: Question) -> List<Text
 }
 
 test "every refusal gives a reason that's true" (filings: List<Filing>, has_members: Bool) {
-  var trace = if has_members { shop_trace("top", related: [:company("b")]) } else { shop_trace() }
-  var taken = List<Filing>()
-  for filing in filings {
-    trace.record(filing.company.id(), :register(filing.register())) catch _ { continue }
-
-    taken.push(filing)
+  start = if has_members { shop_trace("top", related: [:company("b")]) } else { shop_trace() }
+  for stage in stages(start, filings) {
     for company in Name.all {
-      reason = trace.refusal_of(company.id()) else continue
-      expect true_reasons(company, taken, trace.question).has(reason)
+      reason = stage.trace.refusal_of(company.id()) else continue
+      expect true_reasons(company, stage.taken, start.question).has(reason)
     }
   }
 }
@@ -289,7 +252,6 @@ fn wide_registers(seed: u64, company_count: Int) -> List<Register> {
   registers
 }
 
-// Each lookup takes time in proportion to the routes, which are also most of a trace's memory.
 test "loops don't multiply the work that a register's small holders make" (seed: u64) {
   company_count = 8
   registers = wide_registers(seed, company_count)
@@ -298,7 +260,6 @@ test "loops don't multiply the work that a register's small holders make" (seed:
     register = registers[lookup.company.to_int() else panic("an id is a number")]
     trace.record(lookup.company, :register(register))
     lines += register.holdings.size
-    stakes = trace.network.routes.splits.sum(route => route?.stakes.size else 0)
-    expect stakes <= lines + 3 * company_count * company_count
+    expect route_size(trace) <= lines + 3 * company_count * company_count
   }
 }

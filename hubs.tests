@@ -1,7 +1,7 @@
 // Traces generated groups in which many loops go through a few companies, such as cooperatives.
 
 import random
-import ./helpers { between, owned_by, register_of, shop_trace }
+import ./helpers { between, owned_by, register_of, route_size, shop_trace }
 import ./holdings { Gap, Trace }
 import ./registry { Answer, Party, Register }
 import ./shares { whole }
@@ -44,11 +44,6 @@ fn random_federation(seed: u64) -> Federation {
   Federation { hub_count: hubs.size, registers }
 }
 
-// Each lookup takes time in proportion to the routes, which are also most of a trace's memory.
-fn Trace.route_size(self) -> Int {
-  @network.routes.splits.sum(route => route?.stakes.size else 0)
-}
-
 fn Federation.answer(self, company: Str) -> Answer {
   if @registers.get(company) is some(register) { :register(register) } else { :ownerless }
 }
@@ -59,7 +54,7 @@ test "loops through a few hubs don't multiply the work, whoever else holds their
   while trace.next_lookup() is some(lookup) {
     trace.record(lookup.company, federation.answer(lookup.company))
     lines += federation.registers.get(lookup.company)?.holdings.size else 0
-    expect trace.route_size() <= (federation.hub_count + 1) * lines
+    expect route_size(trace) <= (federation.hub_count + 1) * lines
   }
 }
 
@@ -78,7 +73,7 @@ test "nor do they when the firms own the hub through regional cooperatives" {
 
     trace.record(lookup.company, :register(complete_register(holders)))
     lines += holders.size
-    expect trace.route_size() <= 3 * lines
+    expect route_size(trace) <= 3 * lines
   }
 
   expect trace.report(0).holders.size == 12 * 40 * 3

@@ -1,8 +1,8 @@
 // Compares every step of tracing a generated group with the exact answer.
 
 import ./groups {
-  Company, Group, Order, Step, company_count, complete_group, number_of, party, party_count,
-  random_group,
+  Company, Group, Order, Step, company_count, complete_group, number_of, party_count,
+  party_numbered, random_group,
 }
 import ./holdings { Adjustment, Chain, Finding, Reason, Report, Trace }
 import ./registry { Answer, Holding, Register }
@@ -134,7 +134,7 @@ fn Group.expect_right(self, report: Report, fetched: [Int]) {
   expect report.attributed + report.unresolved + report.rounding == whole
 
   for number in 0..party_count {
-    if findings.first_where(finding => finding.holder == party(number)) is some(finding) {
+    if findings.first_where(finding => finding.holder == party_numbered(number)) is some(finding) {
       @expect_true_of([number], finding.bounds, finding.verdict)
       @expect_reached(number, finding.bounds.lower, fetched, report.rounding)
       @expect_real_chains(number, finding.chains, fetched)
@@ -168,7 +168,8 @@ fn Group.expect_right_jointly(self, report: Report, fetched: [Int]) {
   expect joint.bounds.lower == joint.members.sum(member => member.share)
   if @must_be_exact_jointly(fetched) { expect joint.bounds.lower == joint.bounds.upper }
 
-  expect joint.members.map(member => member.party) == @members().map(number => party(number))
+  expect joint.members.map(member => member.party)
+    == @members().map(number => party_numbered(number))
   for at, number in @members() {
     member = joint.members[at]
     @expect_reached(number, member.share, fetched, report.rounding)
@@ -178,7 +179,7 @@ fn Group.expect_right_jointly(self, report: Report, fetched: [Int]) {
 
 // Expects that the report lists the parent, and just the ultimate holders that have been met.
 fn Group.expect_listed(self, report: Report, fetched: [Int]) {
-  expect report.parent?.holder == @parent.map(number => party(number))
+  expect report.parent?.holder == @parent.map(number => party_numbered(number))
   for number in 0..party_count {
     is_ultimate = if number < company_count {
       fetched.has(number) and @companies[number].answer() == :ownerless
@@ -186,7 +187,7 @@ fn Group.expect_listed(self, report: Report, fetched: [Int]) {
       @has_met(fetched, number)
     }
 
-    times_listed = report.holders.count(finding => finding.holder == party(number))
+    times_listed = report.holders.count(finding => finding.holder == party_numbered(number))
     expect times_listed == if is_ultimate { 1 } else { 0 }
   }
 
@@ -382,7 +383,7 @@ fn verdicts(trace: Trace) -> List<Verdict> {
   if report.parent is some(parent) { return [parent.verdict] }
 
   found = List.filled_by(stranger + 1, number => {
-    report.holders.first_where(finding => finding.holder == party(number))?.verdict
+    report.holders.first_where(finding => finding.holder == party_numbered(number))?.verdict
       else report.unseen_verdict
   })
 
@@ -396,7 +397,7 @@ fn Group.could_change(self, step: Step) -> Bool {
   trace = step.trace
   report = trace.report(0)
   var answers: List<Answer> = [:ownerless]
-  others = (@related + [stranger]).map(number => party(number))
+  others = (@related + [stranger]).map(number => party_numbered(number))
   for holder in findings_in(report).map(finding => finding.holder) + others {
     answers.push(:register(Register { issued: 1, holdings: [Holding { holder, shares: 1 }] }))
   }

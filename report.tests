@@ -1,5 +1,5 @@
 import ./flow { Truth }
-import ./groups { Group, Order, number_of, party_count, random_group }
+import ./groups { Group, Order, number_of, party_count, party_numbered, random_group }
 import ./helpers { between, owned_by, parties, percent, register_of, shop_trace }
 import ./holdings { Gap }
 import ./registry { Party }
@@ -302,7 +302,7 @@ test "a real group's ownership is one of the truths that the bounds are proved f
 
       nodes = step.trace.nodes
       found = nodes.find_where(
-        node => node.party == groups.party(holder) and node.role is :ultimate | :parent
+        node => node.party == party_numbered(holder) and node.role is :ultimate | :parent
       )
 
       // A holder who hasn't been found comes after the last node, and owns all of itself.
