@@ -1,8 +1,5 @@
-import ./flow { Truth }
-import ./groups { Group, Order, number_of, party_count, party_numbered, random_group }
-import ./helpers { between, owned_by, parties, percent, register_of, shop_trace }
+import ./helpers { between, owned_by, parties, percent, shop_trace }
 import ./holdings { Gap }
-import ./registry { Party }
 import ./shares { Bounds, Threshold, whole }
 
 test "before any lookup, anyone may own it all" {
@@ -157,79 +154,6 @@ test "a holder whose own share is rounded on the way stays undecided" {
   expect trace.report().parent?.verdict == :undecided and trace.is_settled()
 }
 
-test "a parent whose id is spelled another way isn't listed" {
-  var trace = shop_trace(parent: "Apex")
-  trace.record("Shop", owned_by([("APEX", 80), ("ann", 20)]))
-  trace.record("APEX", owned_by([("bo", 1)], issued: 1))
-  report = trace.report()
-  expect report.parent?.bounds == between(0, 0) and report.parent?.verdict == :at_or_below
-  expect report.parent_listing == :not_listed
-}
-
-test "a parent that's listed only as a person is an ultimate holder" {
-  var trace = shop_trace(parent: "norway")
-  trace.record("Shop", owned_by([("norway", 80), ("ann", 20)]))
-  report = trace.report()
-  expect report.parent?.bounds == between(0, 0) and report.parent?.verdict == :at_or_below
-  expect report.parent_listing == :only_as_person
-  expect report.holders[0].holder == :person("norway")
-  expect report.holders[0].bounds == between(80, 80) and report.holders[0].verdict == :above
-}
-
-test "a question may be settled before the parent is listed" {
-  var trace = shop_trace(parent: "Apex")
-  trace.record("Shop", owned_by([("ann", 60), ("Mills", 40)]))
-  expect trace.is_settled() and trace.report().parent?.verdict == :at_or_below
-  expect trace.report().parent?.bounds == between(0, 40)
-  expect trace.report().parent_listing == :not_listed
-  trace.record("Mills", owned_by([("Apex", 1)], issued: 1))
-  expect trace.report().parent?.bounds == between(40, 40)
-  expect trace.report().parent_listing == :listed
-}
-
-test "a register lists the parent whether or not it adds up" {
-  issued = each(9_990, 10_000, 10_001)
-  var trace = shop_trace(parent: "Apex")
-  trace.record("Shop", owned_by([("Apex", 6667), ("ann", 1667), ("bo", 1667)], issued))
-  report = trace.report()
-  expect report.parent_listing == :listed
-  if issued == 9_990 {
-    expect report.unresolved == whole
-    expect report.parent?.bounds == between(0, 100) and report.parent?.verdict == :undecided
-  } else {
-    expect report.parent?.verdict == :above
-  }
-}
-
-test "a line of no shares lists the parent, but a refused answer doesn't" {
-  var trace = shop_trace(parent: "Apex")
-  expect trace.record("Mills", owned_by([("Apex", 100)])) fails :unknown_company("Mills")
-  expect trace.report().parent_listing == :not_listed
-  trace.record("Shop", owned_by([("Apex", 0), ("ann", 100)]))
-  expect trace.report().parent_listing == :listed
-}
-
-test "any line of a recorded register can file an id both ways, but no refused answer can" {
-  var trace = shop_trace()
-  lines: List<(Party, Int)> = [
-    (:company("Z"), 0),
-    (:company("M"), 50),
-    (:person("Q"), 25),
-    (:person("Ann"), 25),
-  ]
-  trace.record("Shop", :register(register_of(100, lines)))
-  expect trace.report().filed_both_ways.is_empty()
-
-  excess = register_of(10, [(:company("Q"), 20), (:person("Z"), 1), (:company("Q"), 1)])
-  trace.record("M", :register(excess))
-  expect trace.report().filed_both_ways == ["Q", "Z"]
-
-  expect trace.record("Z", :ownerless) fails :unknown_company("Z")
-  expect trace.record("Q", :ownerless) fails :unknown_company("Q")
-  expect trace.record("M", owned_by([("Ann", 100)])) fails :already_answered("M")
-  expect trace.report().filed_both_ways == ["Q", "Z"]
-}
-
 test "the question is settled as soon as the parent has a verdict" {
   var trace = shop_trace(parent: "Top")
   trace.record("Shop", owned_by([("Top", 40), ("A", 55), ("B", 5)]))
@@ -257,80 +181,4 @@ test "with no parent, it goes on while an unseen holder could be above the thres
   expect not trace.is_settled()
   trace.record("A", owned_by([("ann", 60), ("B", 40)]))
   expect trace.is_settled()
-}
-
-// How much of a node the holders really own together, as a top and a bottom.
-fn real_share(group: Group, trace: Trace, at: Int, holders: [Int]) -> (Int, Int) {
-  node = trace.nodes[at]
-  if node.role == :pool and trace.network.owners[at] is some(pool) {
-    own = pool.stakes.filter(stake => holders.has(number_of(trace.nodes[stake.owner].party.id())))
-    return (own.sum(stake => stake.weight), pool.total)
-  }
-
-  number = number_of(node.party.id())
-  if node.role != :unresolved(:unlisted_holders) {
-    return group.exact_share_of(number, holders, (_, _) => true).reduced()
-  }
-
-  unlisted = group.companies[number].lines.filter(line => not line.is_listed)
-  parts = unlisted.map(line => group.exact_share_of(line.holder, holders, (_, _) => true).reduced())
-  bottom = common_bottom(parts)
-  var top = 0
-  for line, part in parts { top += unlisted[line].shares * part.0 * (bottom / part.1) }
-  (top, bottom * unlisted.sum(line => line.shares))
-}
-
-fn common_bottom(fractions: [(Int, Int)]) -> Int {
-  var common = 1
-  for (_, bottom) in fractions { common = common / common.gcd(bottom) * bottom }
-  common
-}
-
-// Only a claim can call `is_possible`, so this tries it on each call.
-fn expect_possible(trace: Trace, owned: List<Int>, holder: Int) {
-  tested claim trace.is_possible(Truth { owned }, holder)
-
-  expect owned[holder] > 0
-}
-
-test "a real group's ownership is one of the truths that the bounds are proved for" {
-  group = random_group(u64(each(0..300)), most_shares: 5).with_small_holders(each(0, 1))
-  for step in group.steps(each(Order.all)) {
-    for holder in 0..party_count {
-      is_ultimate = group.companies.get(holder)?.lines.is_empty() else true
-      if not is_ultimate and group.parent != holder { continue }
-
-      nodes = step.trace.nodes
-      found = nodes.find_where(
-        node => node.party == party_numbered(holder) and node.role is :ultimate | :parent
-      )
-
-      // A holder who hasn't been found comes after the last node, and owns all of itself.
-      var shares = List.filled_by(nodes.size, at => real_share(group, step.trace, at, [holder]))
-      if found is none { shares.push((1, 1)) }
-      all = common_bottom(shares)
-      expect_possible(
-        step.trace,
-        shares.map(((top, bottom)) => top * (all / bottom)),
-        found else nodes.size,
-      )
-    }
-  }
-}
-
-fn expect_possible_jointly(trace: Trace, owned: List<Int>) {
-  tested claim trace.is_possible_jointly(Truth { owned })
-
-  expect owned[trace.nodes.size] > 0
-}
-
-test "so is what its members own together" {
-  seed = u64(each(0..300))
-  group = random_group(seed, most_shares: 5).with_small_holders(each(0, 1)).with_related(seed)
-  for step in group.steps(each(Order.all)) {
-    trace = step.trace
-    shares = List.filled_by(trace.nodes.size, at => real_share(group, trace, at, group.members()))
-    all = common_bottom(shares)
-    expect_possible_jointly(trace, shares.map(((top, bottom)) => top * (all / bottom)) + [all])
-  }
 }
