@@ -12,7 +12,7 @@ test "a register that's a thousandth over is followed as if its total had been i
   expect report.adjusted == [Adjustment { company: "Shop", listed: 10_010, issued: 10_000 }]
 }
 
-test "one that's further over, or can't be true for another reason, is wholly unresolved" {
+test "a register that's too far over, or can't be true for another reason, is wholly unresolved" {
   most = Int.max_value()
   answer = each(
     owned_by([("Apex", 6006), ("ann", 4005)], issued: 10_000),

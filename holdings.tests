@@ -25,7 +25,7 @@ test "shares that reach a company by several chains count together" {
   expect trace.next_lookup() == Lookup { company: "C", share: percent(40) }
 }
 
-test "a tie goes to the company that was met first" {
+test "a tie for the next lookup goes to the company that was met first" {
   var trace = shop_trace()
   trace.record("Shop", owned_by([("B", 50), ("A", 50)]))
   expect trace.next_lookup()?.company == "B"
@@ -122,7 +122,10 @@ fn true_reasons(company: Name, taken: [Filing], question: Question) -> List<Text
   reasons
 }
 
-test "every refusal gives a reason that's true" (filings: List<Filing>, has_members: Bool) {
+test "every refusal of an answer gives a reason that's true" (
+  filings: List<Filing>,
+  has_members: Bool,
+) {
   start = if has_members { shop_trace("top", related: [:company("b")]) } else { shop_trace() }
   for stage in stages(start, filings) {
     for company in Name.all {

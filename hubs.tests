@@ -12,7 +12,7 @@ fn complete_register(lines: [(Party, Int)]) -> Register {
   register_of(lines.sum(line => line.1), lines)
 }
 
-// Up to three hubs hold Shop. Each is held by most of the member firms, and holds stakes in most of
+// Up to three hubs hold Shop. Each is held by most of the firms, and holds stakes in most of
 // them, directly or through a holding company. A firm's other holders may be of any kind and size.
 fn random_federation(seed: u64) -> Federation {
   var rng = random.new(seed), registers = Map<Text, Register>()
@@ -20,8 +20,8 @@ fn random_federation(seed: u64) -> Federation {
   firms = List.filled_by(150 + rng.below(50), each => Party.company("Firm {each}"))
   registers["Shop"] = complete_register(hubs.map(hub => (hub, 1)))
   for hub in hubs {
-    members = firms.filter(_ => rng.below(8) > 0)
-    registers[hub.id()] = complete_register(members.map(firm => (firm, 1 + rng.below(9))))
+    owners = firms.filter(_ => rng.below(8) > 0)
+    registers[hub.id()] = complete_register(owners.map(firm => (firm, 1 + rng.below(9))))
   }
 
   most_holders = rng.choice([1, 5, 20]) else never
@@ -48,7 +48,7 @@ fn Federation.answer(self, company: Str) -> Answer {
   if @registers.get(company) is some(register) { :register(register) } else { :ownerless }
 }
 
-test "loops through a few hubs don't multiply the work, whoever else holds their members" {
+test "loops through a few hubs don't multiply the work, whoever else holds their firms" {
   federation = random_federation(u64(each(0..20)))
   var trace = shop_trace(), lines = 0
   while trace.next_lookup() is some(lookup) {
@@ -58,7 +58,7 @@ test "loops through a few hubs don't multiply the work, whoever else holds their
   }
 }
 
-test "nor do they when the firms own the hub through regional cooperatives" {
+test "loops don't multiply the work when firms own a hub through regional cooperatives" {
   var trace = shop_trace(), lines = 0
   regions = List.filled_by(12, each => Party.company("Region {each}"))
   trace.record("Shop", :register(complete_register(regions.map(region => (region, 1)))))
@@ -95,7 +95,7 @@ fn Federation.lap_by_lap(self) -> Map<Party, F64> {
   parts
 }
 
-test "each of their holders gets its whole share, and little is lost to rounding" {
+test "each holder in a group with hubs gets its whole share, and little is lost to rounding" {
   federation = random_federation(u64(each(0..10)))
   var trace = shop_trace()
   while trace.next_lookup() is some(lookup) {

@@ -30,7 +30,7 @@ test "the question isn't settled by the parent's own verdict" {
   expect trace.report().parent?.verdict == :at_or_below and not trace.is_settled()
 }
 
-test "missing shares count once" {
+test "missing shares count once in the joint bounds" {
   var trace = shop_trace(related: parties(["ann", "bo"]))
   trace.record("Shop", owned_by([("ann", 15), ("bo", 15), ("cy", 55)]))
   report = trace.report()

@@ -68,7 +68,7 @@ fn expect_possible_jointly(trace: Trace, owned: List<Int>) {
   expect owned[trace.nodes.size] > 0
 }
 
-test "so is what its members own together" {
+test "what a real group's members own is one of the truths that the joint bounds are proved for" {
   seed = u64(each(0..300))
   group = random_group(seed, most_shares: 5).with_small_holders(each(0, 1)).with_related(seed)
   for step in group.steps(each(Order.all)) {

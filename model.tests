@@ -260,7 +260,7 @@ test "with ordinary stakes, the bounds hold and little is lost to rounding" {
   expect group.trace_checked(each(Order.all)).rounding < whole / 1_000_000_000
 }
 
-test "that holds when small holders are pooled" {
+test "with small holders pooled, the bounds hold and little is lost to rounding" {
   group = random_group(u64(each(0..1000)), most_shares: 20).with_small_holders(company_count)
   expect group.trace_checked(each(Order.all)).rounding < whole / 1_000_000_000
 }
@@ -283,7 +283,7 @@ fn Group.has_exact_share_beside_rounding(self) -> Bool {
   })
 }
 
-test "those groups often have such a share, while others are rounded" {
+test "generated complete groups often have an exact share beside rounded ones" {
   var found = 0
   for seed in 0..200 {
     group = complete_group(u64(seed))
@@ -429,11 +429,11 @@ test "a question is settled just when no answers could change its verdicts" {
   group.expect_settled_in_time(each(Order.all))
 }
 
-test "that holds of the joint verdict" {
+test "a question with related parties is settled just when no answers could change its verdict" {
   related_group(each(0..3000)).expect_settled_in_time(each(Order.all))
 }
 
-test "that holds when what's waiting or rounded could only just reach the threshold" {
+test "a question is settled in time when what's waiting or rounded only just reaches the threshold" {
   seed = u64(each(0..200))
   group = each(
     random_group(seed, most_shares: 20),

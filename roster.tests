@@ -70,7 +70,9 @@ test "the parent's listing goes by every line of every answer that's taken" (
   }
 }
 
-test "so does each member's, whatever its kind" (filings: List<Filing>) {
+test "each member's listing goes by every line that's taken, whatever its kind" (
+  filings: List<Filing>,
+) {
   related: List<Party> = [:person("top"), :company("b"), :person("a"), :person("Shop")]
   for stage in stages(shop_trace(parent: "top", related), filings) {
     named = stage.named()
@@ -143,7 +145,10 @@ fn Report.with_people_renamed(self) -> Report {
   report
 }
 
-test "that changes no bound, verdict, chain or lookup" (filings: List<Filing>, has_parent: Bool) {
+test "an id that's filed both ways changes no bound, verdict, chain or lookup" (
+  filings: List<Filing>,
+  has_parent: Bool,
+) {
   start = shop_trace(parent: if has_parent { "top" } else { none })
   for stage in stages(start, filings) {
     var renamed = copy start
