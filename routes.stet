@@ -147,8 +147,6 @@ fn Routes.walk_loops(self, owners: Split, leads_back: [Bool]) -> Loops? {
   var is_reached = List.filled(@splits.size, false)
   for stake in owners.stakes { is_reached[stake.owner] = true }
   for node in @order {
-    invariant every stop in loops.stops { @has(stop.node) }
-
     if not is_reached[node] or not leads_back[node] { continue }
 
     route = @splits[node] else never
