@@ -1,4 +1,4 @@
-// Chooses the hubs of the loops that a company closes, which routes.stet sums the loops at. The
+// Chooses the hubs of the loops that a company closes, where routes.stet then sums them. The
 // choice only affects the time that lookups take, and the rounding.
 //
 // A route's *width* is how many stakes it has. Loops are a *tangle* if most of their stakes are
@@ -27,6 +27,7 @@ pub data Loops {
 }
 
 pub fn Loops.add(edit self, stop: Stop) {
+  // Stopping at a tangle also keeps the count from overflowing.
   proved require not @is_tangle_with_any_hubs()
 
   @stops.push(stop)

@@ -210,7 +210,7 @@ export fn Trace.is_settled(self) -> Bool {
 
   totals = @totals()
   if not @question.related.is_empty() { return not @could_decide(@joint_standing(totals)) }
-  if @nodes.find_where(node => node.role == :parent) is some(parent) {
+  if @question.parent is some(id) and @node_of.get(:company(id)) is some(parent) {
     return not @could_decide(@standing_of(parent, totals))
   }
 

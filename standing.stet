@@ -73,7 +73,7 @@ fn Trace.standing(
   Standing {
     bounds: Bounds { lower: credited, upper: whole - with_others - ruled_out },
     rise: totals.waiting,
-    fall: totals.waiting + others_rounding - ruled_out,
+    fall: totals.waiting + if totals.is_finished { 0 } else { others_rounding },
   }
 }
 
@@ -118,29 +118,23 @@ fn Trace.totals(self) -> Totals {
     invariant totals.is_anybody_owed == any earlier in 0..at { @owes_anybody_at(earlier) }
 
     role = @nodes[at].role
-    match role {
-      :ultimate => totals.ultimate += share
-      :parent => totals.parent += share
-      :related => totals.related += share
-      :unresolved(:not_looked_up) => {
-        totals.waiting += share
-        totals.is_finished = false
+    if role == :ultimate {
+      totals.ultimate += share
+    } else if role == :unresolved(:not_looked_up) {
+      totals.waiting += share
+      totals.is_finished = false
+    } else {
+      match role {
+        :parent => totals.parent += share
+        :related => totals.related += share
+        :unresolved(_) => totals.stuck += share
+        :ultimate | :passed_on | :pool => continue
       }
-      :unresolved(_) => totals.stuck += share
-      :passed_on | :pool => {}
-    }
 
-    if role.has_hidden_owners() and @network.is_owed[at] { totals.is_anybody_owed = true }
+      // No lookup will show who owns this node.
+      if @network.is_owed[at] { totals.is_anybody_owed = true }
+    }
   }
 
   totals
-}
-
-// Whether the node has owners whom no lookup will show.
-fn Role.has_hidden_owners(self) -> Bool {
-  match self {
-    :parent | :related => true
-    :unresolved(reason) => reason != :not_looked_up
-    :ultimate | :passed_on | :pool => false
-  }
 }
