@@ -433,7 +433,7 @@ test "a question with related parties is settled just when no answers could chan
   related_group(each(0..3000)).expect_settled_in_time(each(Order.all))
 }
 
-test "a question is settled in time when what's waiting or rounded only just reaches the threshold" {
+test "a question is settled in time if what's waiting or rounded only just reaches the threshold" {
   seed = u64(each(0..200))
   group = each(
     random_group(seed, most_shares: 20),
