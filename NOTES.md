@@ -20,10 +20,9 @@ A question's *members* are its parent and its related parties, and the *joint* b
 
 ## Other rules
 ### Shares and bounds
-- Ownership is a share of the capital, multiplied along each chain. Votes and control aren't considered.
 - A holder exactly at the threshold is at or below it.
 - Shares that a company holds in itself are left out of its total, like any other loop.
-- A share that ends in a closed circle, whose companies have no outside owner, is unresolved. It may be anybody's, so it stays in every upper bound. It's reported at the company whose register closed the circle. A circle that leaks less than 10^-18 a lap may be reported as closed too.
+- A share that ends in a closed circle is unresolved. It may be anybody's, so it stays in every upper bound. It's reported at the company whose register closed the circle.
 - Rounding is always down, and a loop that hardly leaks multiplies it. It's in every upper bound while any company is unanswered. After that it's left out for each holder who can own no part of a share that was rounded, or of a loop whose sum was. Anybody may own a gap or a member company, so if one of their shares was rounded, it stays in for all.
 
 ### Reports
@@ -31,7 +30,7 @@ A question's *members* are its parent and its related parties, and the *joint* b
 - A report doesn't name a waiting company whose share rounds to nothing, but the caller may still record its answer.
 - Where there are loops, asking for more chains nearly always finds more, but can lose one. Chains don't affect the bounds.
 - An adjusted company is listed even if no share has reached it, or its register closes a circle.
-- A question can be settled before a member is listed.
+- A member's listing affects no bound, verdict or lookup. So a question can be settled before a member is listed, and the warning about its id may come though the id is right.
 - Naming a member in the question doesn't file its id either way. The business counts as a company toward being filed both ways, but not toward the listing of a related person with its id.
 
 ### The case tool

@@ -14,3 +14,4 @@ sed -n '/^## Try it/,/^## /p' README.md | sed -n '/^```sh/,/^```$/p' | grep -v '
 sh -e commands.sh > printed.txt || { cat printed.txt; exit 1; }
 grep -Fx '  Apex: 53.1250% to 83.1250%, above the threshold' printed.txt
 grep -Fx 'Together: 95.0000% to 100.0000%, above the threshold' printed.txt
+grep -Fx '  Top: 60.0000% to 85.0000%, above the threshold' printed.txt
