@@ -127,7 +127,11 @@ test "every refusal of an answer gives a reason that's true" (
   has_members: Bool,
 ) {
   start = if has_members { shop_trace("top", related: [:company("b")]) } else { shop_trace() }
-  for stage in stages(start, filings) {
+
+  // A refused filing leaves the trace as it was, so trying every company again would add nothing.
+  var distinct = stages(start, filings)
+  distinct.dedup_by(stage => stage.taken.size)
+  for stage in distinct {
     for company in Name.all {
       reason = stage.trace.refusal_of(company.id()) else continue
       expect true_reasons(company, stage.taken, start.question).has(reason)
